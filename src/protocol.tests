@@ -1,0 +1,23 @@
+expect parse("") fails :unknown
+expect parse("unit W1 DE pump=P1") fails :unknown
+expect parse("SHOW") fails :args
+expect parse("SHOW W1 W2") fails :args
+
+test "a name is 1 to 64 plain characters" {
+  expect parse("SHOW aZ09-_./") == :query(:show("aZ09-_./"))
+  expect parse("SHOW {"W".repeat(64)}") is :query(_)
+  expect parse("SHOW {"W".repeat(65)}") fails :bad_name
+  expect parse("UNIT W1 DE {each("pump=", "=P1", "pump=P=1", "pümp=P1")}") fails :bad_name
+  expect parse(concat(["SHOW W", [0xff]])) fails :bad_name
+}
+
+fn unit_line(kinds: Size) -> Text {
+  "UNIT W1 DE {List.filled_by(kinds, i => "kind{i}=B").join(" ")}"
+}
+
+test "a unit has 1 to 32 different kinds of part" {
+  expect parse(unit_line(each(1, 32))) is :report(_)
+  expect parse(unit_line(each(0, 33))) fails :bad_parts
+  expect parse("UNIT W1 DE pump") fails :bad_parts
+  expect parse("UNIT W1 DE pump=P1 motor=M1 pump=P2") fails :bad_parts
+}

@@ -1,0 +1,14 @@
+// Why a request was rejected. The client gets "ERR", the case's name and its explanation.
+pub table Rejection | explanation: Str {
+  unknown           | "there is no such command"
+  args              | "wrong number of arguments"
+  bad_name          | "a name is 1 to 64 of A-Z a-z 0-9 - _ . /"
+  bad_parts         | "list 1 to 32 different kinds of part, each as kind=batch"
+  no_unit           | "no such unit has been reported"
+  conflict          | "this contradicts an earlier report"
+  too_long          | "a line has at most 8192 bytes"
+  busy              | "try again later"
+  down              | "this may not have been saved, so reconnect and send it again"
+}
+
+pub fn Rejection.reply(self) -> Text { "ERR {@name} {@explanation}\n" }
