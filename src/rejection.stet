@@ -5,7 +5,9 @@ pub table Rejection | explanation: Str {
   bad_name          | "a name is 1 to 64 of A-Z a-z 0-9 - _ . /"
   bad_parts         | "list 1 to 32 different kinds of part, each as kind=batch"
   no_unit           | "no such unit has been reported"
+  no_part           | "no such part has been reported in this unit"
   conflict          | "this contradicts an earlier report"
+  too_many          | "a unit can have had at most 100 parts of one kind"
   too_long          | "a line has at most 8192 bytes"
   busy              | "try again later"
   down              | "this may not have been saved, so reconnect and send it again"

@@ -8,3 +8,6 @@ fn is_name(text: Str) -> Bool {
   1 <= text.size <= 64
     and text.bytes.all(c => c is 'a'..='z' | 'A'..='Z' | '0'..='9' | '-' | '_' | '.' | '/')
 }
+
+// A reading of a unit's hour meter, or a part's age. The limit is over 22 years of nonstop running.
+pub type Hours = Int where 0 <= it <= 200_000

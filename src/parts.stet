@@ -1,0 +1,59 @@
+// One physical part, and how long it was observed to run.
+must not panic
+
+import ./rejection { Rejection }
+import ./values { Hours, Name }
+
+// These hours, and `fitted_at`, are readings of the unit's meter. A part that's `removed` was taken
+// out without having failed.
+pub type Status = running | failed(Hours) | removed(Hours)
+
+pub data Part { batch: Name, fitted_at: Hours, status: Status = :running }
+  where fitted_at <= status.observed_until(fitted_at)
+
+// All that the statistics know of a part. If it hasn't failed, nothing is known after `hours`.
+pub data Life { hours: Hours, has_failed: Bool }
+
+pub fn Status.observed_until(self, meter: Hours) -> Hours {
+  match self {
+    :running => meter
+    :failed(at) | :removed(at) => at
+  }
+}
+
+// `meter` is the highest reading that the part's unit has reported.
+pub fn Part.life(self, meter: Hours) -> Life {
+  require @fitted_at <= meter
+
+  // Only a reported failure is a failure.
+  claim result.has_failed == (@status is :failed(_))
+
+  // A part's hours begin when it's fitted, and stop at its end or at the unit's last report.
+  claim if @status is :running { @fitted_at + result.hours == meter }
+  claim if @status is :failed(at) | :removed(at) { @fitted_at + result.hours == at }
+
+  Life { hours: @status.observed_until(meter) - @fitted_at, has_failed: @status is :failed(_) }
+}
+
+// The report of a failure may come after the report of the part's removal.
+pub fn Part.record_failure(edit self, at: Hours) {
+  claim if succeeds { self == Part { ..old self, status: :failed(at) } } else { self == old self }
+  claim if old @status is :running { succeeds == (@fitted_at <= at) }
+
+  is_possible = match @status {
+    :running => true
+    :removed(removed_at) => at <= removed_at
+    :failed(failed_at) => at == failed_at
+  }
+
+  if at < @fitted_at or not is_possible { fail Rejection.conflict }
+  @status = :failed(at)
+}
+
+pub fn Part.record_removal(edit self, at: Hours) {
+  // Taking a part out neither makes a failure nor hides one.
+  claim (@status is :failed(_)) == (old @status is :failed(_))
+
+  if at < @status.observed_until(@fitted_at) { fail Rejection.conflict }
+  if @status is :running { @status = :removed(at) }
+}
