@@ -1,6 +1,7 @@
 // These tests run the real main on a simulated network, disk and clock.
 import tasks
 import server/scenarios { checkpoint, power_loss, send_sigterm, set_disk_fault, start, write_bytes }
+import ./helpers
 import ./rejection { Rejection }
 
 with scenarios
@@ -15,18 +16,14 @@ fn send(connection: Str, text: Str) -> Text {
 }
 
 // Returns the rows of a query's answer.
-fn ask(query: Str) -> List<Text> {
-  reply = send("engineer", "{query}\n")
-  expect reply.starts_with("OK ")
-  reply.lines()[1..].map(row => "{row}")
-}
+fn ask(query: Str) -> List<Text> { helpers.rows_of(send("engineer", "{query}\n")) }
 
 test "an acknowledged report survives a power failure" {
   with_server(() => {
-    expect send("gateway", "UNIT W1 DE pump=P1 motor=M1\r\n") == "OK\n"
+    expect send("gateway", "UNIT W1 DE pump=P1 motor=M1\r\nFAIL W1 30 pump 1\r\n") == "OK\nOK\n"
     power_loss()
     start([])
-    expect ask("SHOW W1") == ["DE motor M1", "DE pump P1"]
+    expect ask("SHOW W1") == ["DE motor 1 M1 30 running", "DE pump 1 P1 30 failed"]
   })
 }
 
@@ -49,7 +46,8 @@ test "when gateways disagree about a unit at the same time, just one is believed
       () => tasks.map_index(2, i => send("gateway-{i}", "UNIT W1 DE pump=P{i}\n")),
     )
     expect replies.sorted() == [Rejection.conflict.reply(), "OK\n"]
-    expect replies.find("OK\n") is some(winner) and ask("SHOW W1") == ["DE pump P{winner}"]
+    expect replies.find("OK\n") is some(winner)
+      and ask("SHOW W1") == ["DE pump 1 P{winner} 0 running"]
   })
 }
 

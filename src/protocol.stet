@@ -1,12 +1,13 @@
 // Parses a line into a request. README.md lists the commands.
 import ./rejection { Rejection }
-import ./units { Original, Unit }
-import ./values { Name }
+import ./slots { PartNumber }
+import ./units { Event, Original, Unit }
+import ./values { Hours, Name }
 
 pub type Request = report(Report) | query(Query)
 
 // What a gateway tells the server.
-pub type Report = | register(serial: Name, unit: Unit)
+pub type Report = register(serial: Name, unit: Unit) | record(serial: Name, at: Hours, event: Event)
 
 // What an engineer asks it.
 pub type Query = | show(serial: Name)
@@ -19,17 +20,36 @@ pub fn parse(line: [u8]) -> Request {
       unit = Unit(parse_name(market), words[3..].map(parse_original))
       :report(:register(parse_name(serial), unit))
     }
+    ["HOURS", serial, at] => parse_record(serial, at, :reading)
+    ["FAIL", serial, at, kind, number] =>
+      parse_record(serial, at, :failure(parse_name(kind), parse_part_number(number)))
+    ["REPLACE", serial, at, kind, number, batch] => {
+      event = Event.replacement(parse_name(kind), parse_part_number(number), parse_name(batch))
+      parse_record(serial, at, event)
+    }
     ["SHOW", serial] => :query(:show(parse_name(serial)))
     [word, ..] if is_command(word) => fail Rejection.args
     else => fail Rejection.unknown
   }
 }
 
-fn is_command(word: Str) -> Bool { word is "UNIT" | "SHOW" }
+fn is_command(word: Str) -> Bool { word is "UNIT" | "HOURS" | "FAIL" | "REPLACE" | "SHOW" }
+
+fn parse_record(serial: Str, at: Str, event: Event) -> Request {
+  :report(:record(parse_name(serial), parse_hours(at), event))
+}
 
 fn parse_name(word: Str) -> Name { Name.of(word) else fail Rejection.bad_name }
 
 fn parse_original(word: Str) -> Original {
   (kind, batch) = word.cut('=')
   Original { kind: parse_name(kind), batch: parse_name(batch else fail Rejection.bad_parts) }
+}
+
+fn parse_number(word: Str) -> Int { word.parse_digits(10) else fail Rejection.bad_number }
+
+fn parse_hours(word: Str) -> Hours { Hours.of(parse_number(word)) else fail Rejection.bad_number }
+
+fn parse_part_number(word: Str) -> PartNumber {
+  PartNumber.of(parse_number(word)) else fail Rejection.bad_number
 }

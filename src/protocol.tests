@@ -21,3 +21,11 @@ test "a unit has 1 to 32 different kinds of part" {
   expect parse("UNIT W1 DE pump") fails :bad_parts
   expect parse("UNIT W1 DE pump=P1 motor=M1 pump=P2") fails :bad_parts
 }
+
+test "numbers are whole, and in range" {
+  expect parse("HOURS W1 200000") == :report(:record("W1", 200_000, :reading))
+  expect parse(
+    "HOURS W1 {each("200001", "-1", "+1", "1.5", "99999999999999999999")}"
+  ) fails :bad_number
+  expect parse("FAIL W1 5 pump {each(0, 101)}") fails :bad_number
+}

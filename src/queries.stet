@@ -14,8 +14,21 @@ fn run(state: State, query: Query) -> Text {
 }
 
 fn unit_table(unit: Unit) -> Text {
-  rows = unit.originals.map(original => "{unit.market} {original.kind} {original.batch}")
-  format_table("market kind batch", rows)
+  var rows = List<Text>()
+  for slot in unit.slots {
+    for index, part in slot.parts {
+      hours = part.life(unit.meter).hours
+      status = match part.status {
+        :running => "running"
+        :failed(_) => "failed"
+        :removed(_) => "removed"
+      }
+
+      rows.push("{unit.market} {slot.kind} {index + 1} {part.batch} {hours} {status}")
+    }
+  }
+
+  format_table("market kind number batch hours last_seen", rows)
 }
 
 // The first line says how many rows follow, and names their columns.

@@ -3,6 +3,7 @@ pub table Rejection | explanation: Str {
   unknown           | "there is no such command"
   args              | "wrong number of arguments"
   bad_name          | "a name is 1 to 64 of A-Z a-z 0-9 - _ . /"
+  bad_number        | "hours are 0 to 200000, and part numbers are 1 to 100"
   bad_parts         | "list 1 to 32 different kinds of part, each as kind=batch"
   no_unit           | "no such unit has been reported"
   no_part           | "no such part has been reported in this unit"

@@ -17,5 +17,6 @@ pub fn answer(edit state: State, report: Report) -> Text {
 fn apply(edit state: State, report: Report) {
   match report {
     :register(serial, unit) => state.register(serial, unit)
+    :record(serial, at, event) => state.record(serial, at, event)
   }
 }

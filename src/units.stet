@@ -1,24 +1,67 @@
-// One washing machine, and what its reports do to it.
+// One washing machine, and what its reports do to it. Nothing here knows the time of day, so a unit
+// that goes quiet stays just as its last report left it.
+must not panic
+
 import server/store
 import ./rejection { Rejection }
-import ./values { Name }
+import ./slots { PartNumber, Slot }
+import ./values { Hours, Name }
 
 const max_slots = 32
 
 // A part that a unit left the factory with.
 pub data Original { kind: Name, batch: Name }
 
-pub type Unit { pub readonly market: Name, pub readonly originals: List<Original> }
+// What happened at some reading of the meter.
+pub type Event =
+  | reading
+  | failure(kind: Name, number: PartNumber)
+  | replacement(kind: Name, number: PartNumber, batch: Name)
+
+// `meter` is the highest reading that has been reported.
+pub type Unit {
+  pub readonly market: Name,
+  pub readonly meter: Hours = 0,
+  pub readonly slots: List<Slot>,
+}
+  // No part is credited with running past the unit's last report.
+  claim every slot in @slots { slot.is_within(@meter) }
 
 pub Unit is store.Row
 
 pub fn Unit.new(market: Name, originals: [Original]) -> Unit {
   kinds = Set.of(originals.map(original => original.kind))
   if kinds.size != originals.size or not (1 <= kinds.size <= max_slots) { fail Rejection.bad_parts }
-  Unit { market, originals: originals.sorted_by(original => original.kind[..]) }
+  by_kind = originals.sorted_by(original => original.kind[..])
+  Unit { market, slots: by_kind.map(original => Slot(original.kind, original.batch)) }
 }
 
 // Whether both units went to the same market with the same parts.
 pub fn Unit.has_same_origin(self, other: Unit) -> Bool {
-  @market == other.market and @originals == other.originals
+  @market == other.market and @originals() == other.originals()
+}
+
+fn Unit.originals(self) -> List<Original> {
+  @slots.map(slot => Original { kind: slot.kind, batch: slot.parts[0].batch })
+}
+
+pub fn Unit.record(edit self, at: Hours, event: Event) {
+  // The meter only moves to a reading that was reported, and a late report doesn't turn it back.
+  claim if succeeds { @meter == max(old @meter, at) } else { self == old self }
+
+  // A plain reading is always accepted, and never fails or replaces a part.
+  claim if event is :reading { succeeds and @slots == old @slots }
+
+  match event {
+    :reading => {}
+    :failure(kind, number) => @slots[@find_slot(kind)].record_failure(number, at)
+    :replacement(kind, number, batch) =>
+      @slots[@find_slot(kind)].record_replacement(number, at, batch)
+  }
+
+  @meter = max(@meter, at)
+}
+
+fn Unit.find_slot(self, kind: Name) -> Int {
+  @slots.find_where(slot => slot.kind == kind) else fail Rejection.no_part
 }

@@ -1,0 +1,31 @@
+// Lets tests speak the protocol to a plain State, with no server or disk.
+import ./protocol
+import ./queries
+import ./reports
+import ./state { State }
+
+// Returns the reply to a report.
+pub fn tell(edit state: State, line: Str) -> Text {
+  :report(report) = protocol.parse(line) else panic("this isn't a report")
+  reports.answer(edit state, report)
+}
+
+pub fn state_after(lines: [Str]) -> State {
+  var state = State()
+  for line in lines { expect tell(edit state, line) == "OK\n" }
+  state
+}
+
+pub fn reply_to(state: State, line: Str) -> Text {
+  :query(query) = protocol.parse(line) else panic("this isn't a query")
+  queries.answer(state, query)
+}
+
+// Returns the rows of a query's answer.
+pub fn ask(state: State, line: Str) -> List<Text> { rows_of(reply_to(state, line)) }
+
+pub fn rows_of(reply: Str) -> List<Text> {
+  lines = reply.lines()
+  expect reply.starts_with("OK {lines.size - 1} ")
+  lines[1..].map(row => "{row}")
+}

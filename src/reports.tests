@@ -1,0 +1,65 @@
+import ./helpers { ask, reply_to, state_after, tell }
+import ./rejection { Rejection }
+
+const registration = "UNIT W1 DE pump=P1 motor=M1"
+
+const history = [
+  "HOURS W1 100",
+  "FAIL W1 300 pump 1",
+  "REPLACE W1 310 pump 1 P2",
+  "REPLACE W1 400 pump 2 P3",
+  "FAIL W1 400 pump 3",
+  "REPLACE W1 400 pump 3 P3",
+  "HOURS W1 1000",
+]
+
+const outcome = """
+  OK 5 market kind number batch hours last_seen
+  DE motor 1 M1 1000 running
+  DE pump 1 P1 300 failed
+  DE pump 2 P2 90 removed
+  DE pump 3 P3 0 failed
+  DE pump 4 P3 600 running
+
+  """
+
+test "a unit's reports give each part its own life" {
+  var state = state_after([registration])
+  for line in history { expect tell(edit state, line) == "OK\n" }
+  expect reply_to(state, "SHOW W1") == outcome
+}
+
+type Position = Int where 0 <= it < 7
+
+test "reports that are late, early or repeated come to the same thing" (early: List<Position>) {
+  var state = state_after([registration])
+  for position in early {
+    // A report about a replacement can't be taken until the replacement is known.
+    reply = tell(edit state, history[position])
+    expect reply == "OK\n" or (position is 3..=5 and reply == Rejection.no_part.reply())
+  }
+
+  expect tell(edit state, "UNIT W1 DE motor=M1 pump=P1") == "OK\n"
+  for line in history { expect tell(edit state, line) == "OK\n" }
+  for position in early { expect tell(edit state, history[position]) == "OK\n" }
+  expect tell(edit state, registration) == "OK\n"
+  expect reply_to(state, "SHOW W1") == outcome
+}
+
+test "a rejected report is told why, and doesn't even move the meter" {
+  var state = state_after([registration, "FAIL W1 300 pump 1"])
+  for (line, rejection) in [
+    ("HOURS W2 900", Rejection.no_unit),
+    ("FAIL W1 900 drum 1", Rejection.no_part),
+    ("FAIL W1 900 pump 2", Rejection.no_part),
+    ("FAIL W1 900 pump 1", Rejection.conflict),
+    ("REPLACE W1 299 pump 1 P2", Rejection.conflict),
+    ("UNIT W1 FR pump=P1 motor=M1", Rejection.conflict),
+    ("UNIT W1 DE pump=P2 motor=M1", Rejection.conflict),
+    ("UNIT W1 DE pump=P1", Rejection.conflict),
+  ] {
+    expect tell(edit state, line) == rejection.reply()
+  }
+
+  expect ask(state, "SHOW W1") == ["DE motor 1 M1 300 running", "DE pump 1 P1 300 failed"]
+}
