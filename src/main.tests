@@ -1,6 +1,8 @@
 // These tests run the real main on a simulated network, disk and clock.
 import tasks
-import server/scenarios { checkpoint, power_loss, send_sigterm, set_disk_fault, start, write_bytes }
+import server/scenarios {
+  checkpoint, close, power_loss, send_sigterm, set_disk_fault, start, write_bytes,
+}
 import ./helpers
 import ./rejection { Rejection }
 
@@ -36,6 +38,38 @@ test "a report that can't be saved isn't acknowledged, and can be sent again" {
 
     set_disk_fault(:ok)
     expect send("retry", "UNIT W1 DE pump=P1\n") == "OK\n"
+  })
+}
+
+// This runs many times, with a crash, a power loss or a disk fault at each write and sync in turn.
+test "whatever fails, an acknowledged report is kept, and sending them all again counts each once" {
+  with_server(() => {
+    expect send("gateway", "UNIT W1 DE pump=P1\n") == "OK\n"
+    repair = "FAIL W1 30 pump 1\nREPLACE W1 30 pump 1 P2\n"
+    replies = simulate(() => send("gateway", repair))
+
+    stages = [
+      "DE pump 1 P1 0 running",
+      "DE pump 1 P1 30 failed",
+      "DE pump 1 P1 30 failed, DE pump 2 P2 0 running",
+    ]
+    expect stages.find(ask("SHOW W1").join(", ")) is some(saved) and saved >= replies.count("OK\n")
+
+    expect send("retry", repair) == "OK\nOK\n"
+    power_loss()
+    start([])
+    close("engineer")
+    expect ask("SHOW W1").join(", ") == stages[2]
+  })
+}
+
+test "when several gateways report on one unit at once, every report counts" {
+  with_server(() => {
+    expect send("gateway", "UNIT W1 DE pump=P1\n") == "OK\n"
+    lines = ["HOURS W1 90", "FAIL W1 30 pump 1", "REPLACE W1 40 pump 1 P2", "HOURS W1 70"]
+    replies = simulate(only: [], () => tasks.map(lines, line => send(line, "{line}\n")))
+    expect replies.all(reply => reply == "OK\n")
+    expect ask("SHOW W1") == ["DE pump 1 P1 30 failed", "DE pump 2 P2 50 running"]
   })
 }
 

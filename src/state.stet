@@ -1,4 +1,4 @@
-// The stored data.
+// The stored data, and the rule that every change to it has to follow.
 import server/saved_state
 import server/store
 import ./rejection { Rejection }
@@ -13,7 +13,28 @@ pub State is store.Tables
 pub const database = saved_state.Database<State>.new()
 
 pub State is saved_state.Stored {
-  fn rules(_before: State, _after: State, edit _tx: saved_state.Tx) {}
+  // This runs after every change, and nothing is saved if the rule is broken.
+  fn rules(before: State, after: State, edit tx: saved_state.Tx) {
+    is_kept = after.units.all_changes(before.units, (_, old_unit, new_unit) => {
+      earlier = old_unit else return true
+      new_unit is some(later) and keeps_history(earlier, later)
+    })
+
+    tx.guard_rule("what was reported about a unit is never lost", is_kept)
+  }
+}
+
+fn keeps_history(earlier: Unit, later: Unit) -> Bool {
+  if not later.has_same_origin(earlier) or later.meter < earlier.meter { return false }
+  for slot_index, slot in earlier.slots {
+    for index, part in slot.parts {
+      kept = later.slots[slot_index].parts.get(index) else return false
+      if kept.batch != part.batch or kept.fitted_at != part.fitted_at { return false }
+      if part.status is :failed(_) and kept.status != part.status { return false }
+    }
+  }
+
+  true
 }
 
 pub fn State.new() -> State { State {} }

@@ -1,0 +1,35 @@
+// These tests break the store's rule on purpose, which no report can do.
+import ./units { Original }
+
+fn unit_after(market: Name, events: [(Hours, Event)]) -> Unit {
+  var unit = Unit(market, [Original { kind: "pump", batch: "P1" }])
+  for (at, event) in events { unit.record(at, event) }
+  unit
+}
+
+// Whether the rule lets one change turn `earlier` into `later`, or remove it.
+fn is_allowed(earlier: Unit, later: Unit?) -> Bool {
+  var before = State()
+  before.units.put("W1", earlier)
+
+  var after = copy before, tx = saved_state.fake_tx("", Moment.epoch())
+  if later is some(unit) { after.units.put("W1", unit) } else { after.units.remove("W1") }
+  saved_state.run_rules(before, after, edit tx)
+  tx.broken_rule is none
+}
+
+test "a unit can't be removed, moved or have its meter turned back" {
+  unit = unit_after("DE", [(50, :reading)])
+  expect is_allowed(unit, unit_after("DE", [(51, :reading)]))
+  expect not is_allowed(unit, unit_after("DE", [(49, :reading)]))
+  expect not is_allowed(unit, unit_after("FR", [(50, :reading)]))
+  expect not is_allowed(unit, none)
+}
+
+test "a failure or a replacement can't be dropped or given another time" {
+  event = each(Event.failure("pump", 1), Event.replacement("pump", 1, "P2"))
+  unit = unit_after("DE", [(50, event)])
+  expect is_allowed(unit, unit_after("DE", [(50, event), (60, :reading)]))
+  expect not is_allowed(unit, unit_after("DE", [(60, :reading)]))
+  expect not is_allowed(unit, unit_after("DE", [(60, event)]))
+}
