@@ -1,4 +1,4 @@
-// batchwatch --listen HOST:PORT [--data DIR]
+// batchwatch --listen HOST:PORT --tokens FILE [--data DIR]
 //
 // Collects appliances' running hours and failures, and says which production batches fail early.
 // README.md describes the protocol.
@@ -7,23 +7,26 @@ import cli
 import net
 import system
 import tasks
+import server/config
 import server/listener
 import server/saved_state
+import ./access { Access }
 import ./state { database }
 import ./talk
 
 data Options is cli.Cli {
   listen: net.Address,  // where gateways and engineers connect
+  tokens: cli.File,     // the file that lists their names, roles and tokens
   data: cli.File?,      // the folder that holds the reports (data by default)
 }
 
-fn serve(address: net.Address) {
+fn serve(address: net.Address, access: Access) {
   has_listened = listener.serve(
     address.host,
     address.port,
     talk.options,
     port => Console.line("listening on {address.line_with_port(port)}"),
-    connection => talk.handle_connection(edit connection),
+    connection => talk.handle_connection(edit connection, access),
     talk.send_goodbye,
   )
   if not has_listened { tasks.quit(1) }
@@ -34,8 +37,9 @@ fn serve(address: net.Address) {
 fn main() {
   system.private_file_modes()  // so that this machine's other users can't read what it saves
   options = cli.read<Options>("batchwatch")
+  access = Access(config.tokens_from_file(options.tokens.path()))
   folder: Path = options.data?.path() else "data"
   with saved_state.Store = database.open_in(folder) {
-    database.upkeep().run(() => serve(options.listen))
+    database.upkeep().run(() => serve(options.listen, access))
   }
 }

@@ -8,8 +8,17 @@ import ./rejection { Rejection }
 
 with scenarios
 
+const gateway_token = "gateway-token-0123456789"
+const engineer_token = "engineer-token-0123456789"
+const flags = ["--listen", "127.0.0.1:8090", "--tokens", "tokens"]
+
+// The scenario begins with the connection "gateway" signed in.
 fn with_server(scenario: fn()) {
-  scenarios.run(main, settings: ["--listen", "127.0.0.1:8090"], scenario)
+  tokens: Text = "europe 1 {gateway_token}\nann 2 {engineer_token}\n"
+  scenarios.run(main, settings: flags, files: [("tokens", tokens)], () => {
+    sign_in("gateway", gateway_token)
+    scenario()
+  })
 }
 
 // Sends text on the named connection, which stays open, and returns the replies.
@@ -17,8 +26,55 @@ fn send(connection: Str, text: Str) -> Text {
   write_bytes(connection, text, 10s).bytes().utf8_lossy()
 }
 
-// Returns the rows of a query's answer.
-fn ask(query: Str) -> List<Text> { helpers.rows_of(send("engineer", "{query}\n")) }
+fn sign_in(connection: Str, token: Str) { expect send(connection, "AUTH {token}\n") == "OK\n" }
+
+// Sends a query as an engineer, on a new connection.
+fn reply_to(query: Str) -> Text {
+  sign_in("engineer", engineer_token)
+  reply = send("engineer", "{query}\n")
+  close("engineer")
+  reply
+}
+
+fn ask(query: Str) -> List<Text> { helpers.rows_of(reply_to(query)) }
+
+test "a client that doesn't begin with a valid token is shut out" {
+  with_server(() => {
+    first = each("AUTH wrong", "AUTH", "AUTH europe", "UNIT W1 DE pump=P1", "SHOW W1")
+    reply = write_bytes("stranger", "{first}\nAUTH {gateway_token}\nUNIT W1 DE pump=P1\n", 10s)
+    expect reply.bytes() == Rejection.auth.reply().bytes and reply.is_closed()
+    expect reply_to("SHOW W1") == Rejection.no_unit.reply()
+  })
+}
+
+test "a client has less time to sign in than it has between requests" {
+  with_server(() => {
+    expect write_bytes("stranger", "", 1m).is_closed()
+    expect send("gateway", "UNIT W1 DE pump=P1\n") == "OK\n"
+  })
+}
+
+test "a gateway can't read, and an engineer can't report" {
+  with_server(() => {
+    expect send("gateway", "UNIT W1 DE pump=P1\nSHOW W1\n") == "OK\n{Rejection.denied.reply()}"
+    expect reply_to("FAIL W1 5 pump 1") == Rejection.denied.reply()
+    expect ask("SHOW W1") == ["DE pump 1 P1 0 running"]
+  })
+}
+
+test "the server won't start unless each name has one role" {
+  tokens: Text = each("ann 3 {engineer_token}\n", "ann 1 {gateway_token}\nann 2 {engineer_token}\n")
+  scenarios.run(main, autostart: false, files: [("tokens", tokens)], () => {
+    expect scenarios.run_command(flags.join(" ")).exit_code == 2
+  })
+}
+
+test "QUIT closes the connection" {
+  with_server(() => {
+    reply = write_bytes("gateway", "UNIT W1 DE pump=P1\nQUIT\n", 10s)
+    expect reply.bytes() == "OK\n" and reply.is_closed()
+  })
+}
 
 test "an acknowledged report survives a power failure" {
   with_server(() => {
@@ -34,9 +90,10 @@ test "a report that can't be saved isn't acknowledged, and can be sent again" {
     set_disk_fault(:full)
     reply = write_bytes("gateway", "UNIT W1 DE pump=P1\n", 10s)
     expect reply.bytes() == Rejection.down.reply().bytes and reply.is_closed()
-    expect send("engineer", "SHOW W1\n") == Rejection.no_unit.reply()
+    expect reply_to("SHOW W1") == Rejection.no_unit.reply()
 
     set_disk_fault(:ok)
+    sign_in("retry", gateway_token)
     expect send("retry", "UNIT W1 DE pump=P1\n") == "OK\n"
   })
 }
@@ -55,10 +112,10 @@ test "whatever fails, an acknowledged report is kept, and sending them all again
     ]
     expect stages.find(ask("SHOW W1").join(", ")) is some(saved) and saved >= replies.count("OK\n")
 
+    sign_in("retry", gateway_token)
     expect send("retry", repair) == "OK\nOK\n"
     power_loss()
     start([])
-    close("engineer")
     expect ask("SHOW W1").join(", ") == stages[2]
   })
 }
@@ -67,6 +124,7 @@ test "when several gateways report on one unit at once, every report counts" {
   with_server(() => {
     expect send("gateway", "UNIT W1 DE pump=P1\n") == "OK\n"
     lines = ["HOURS W1 90", "FAIL W1 30 pump 1", "REPLACE W1 40 pump 1 P2", "HOURS W1 70"]
+    for line in lines { sign_in(line, gateway_token) }
     replies = simulate(only: [], () => tasks.map(lines, line => send(line, "{line}\n")))
     expect replies.all(reply => reply == "OK\n")
     expect ask("SHOW W1") == ["DE pump 1 P1 30 failed", "DE pump 2 P2 50 running"]
@@ -75,6 +133,7 @@ test "when several gateways report on one unit at once, every report counts" {
 
 test "when gateways disagree about a unit at the same time, just one is believed" {
   with_server(() => {
+    for i in 0..2 { sign_in("gateway-{i}", gateway_token) }
     replies = simulate(
       only: [],
       () => tasks.map_index(2, i => send("gateway-{i}", "UNIT W1 DE pump=P{i}\n")),
@@ -90,7 +149,7 @@ test "a bad argument leaves the connection open, but a line that isn't a command
     expect send("gateway", "UNIT W1\n") == "ERR args wrong number of arguments\n"
     reply = write_bytes("gateway", "HELLO\nUNIT W1 DE pump=P1\n", 10s)
     expect reply.bytes() == Rejection.unknown.reply().bytes and reply.is_closed()
-    expect send("engineer", "SHOW W1\n") == Rejection.no_unit.reply()
+    expect reply_to("SHOW W1") == Rejection.no_unit.reply()
   })
 }
 

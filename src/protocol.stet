@@ -4,13 +4,19 @@ import ./slots { PartNumber }
 import ./units { Event, Original, Unit }
 import ./values { Hours, Name }
 
-pub type Request = report(Report) | query(Query)
+pub type Request = report(Report) | query(Query) | quit
 
 // What a gateway tells the server.
 pub type Report = register(serial: Name, unit: Unit) | record(serial: Name, at: Hours, event: Event)
 
 // What an engineer asks it.
 pub type Query = | show(serial: Name)
+
+// Returns the token from a connection's first line.
+pub fn parse_sign_in(line: [u8]) -> Text? {
+  ["AUTH", token] = (try line.utf8()).words().list() else return none
+  token
+}
 
 pub fn parse(line: [u8]) -> Request {
   text = line.utf8_lossy()
@@ -28,12 +34,15 @@ pub fn parse(line: [u8]) -> Request {
       parse_record(serial, at, event)
     }
     ["SHOW", serial] => :query(:show(parse_name(serial)))
+    ["QUIT"] => :quit
     [word, ..] if is_command(word) => fail Rejection.args
     else => fail Rejection.unknown
   }
 }
 
-fn is_command(word: Str) -> Bool { word is "UNIT" | "HOURS" | "FAIL" | "REPLACE" | "SHOW" }
+fn is_command(word: Str) -> Bool {
+  word is "UNIT" | "HOURS" | "FAIL" | "REPLACE" | "SHOW" | "QUIT"
+}
 
 fn parse_record(serial: Str, at: Str, event: Event) -> Request {
   :report(:record(parse_name(serial), parse_hours(at), event))

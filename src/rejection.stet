@@ -1,6 +1,8 @@
 // Why a request was rejected. The client gets "ERR", the case's name and its explanation.
 pub table Rejection | explanation: Str {
   unknown           | "there is no such command"
+  auth              | "begin with AUTH and a valid token"
+  denied            | "only gateways may report, and only engineers may ask"
   args              | "wrong number of arguments"
   bad_name          | "a name is 1 to 64 of A-Z a-z 0-9 - _ . /"
   bad_number        | "hours are 0 to 200000, and part numbers are 1 to 100"
@@ -15,3 +17,7 @@ pub table Rejection | explanation: Str {
 }
 
 pub fn Rejection.reply(self) -> Text { "ERR {@name} {@explanation}\n" }
+
+// After an unknown command, the client may be speaking some other protocol. After a report that
+// wasn't saved, the ones behind it may depend on it.
+pub fn Rejection.closes_connection(self) -> Bool { self is :unknown | :down }

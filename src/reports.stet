@@ -1,11 +1,15 @@
 // Carries out gateways' reports.
 import server/rules
 import ./protocol { Report }
+import ./rejection { Rejection }
 import ./state { database, State }
 
 // Returns the reply, once the report is on disk. If this fails, it may or may not have been saved.
 pub fn save(report: Report) -> Text {
-  database.change(rules.no_caller(), (state, _) => answer(edit state, report))
+  database.change(rules.no_caller(), (state, _) => answer(edit state, report)) catch failure {
+    Log.line("can't save a report: {failure}")
+    fail Rejection.down
+  }
 }
 
 // A rejected report leaves the state alone, so there's nothing to roll back.

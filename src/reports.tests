@@ -1,5 +1,4 @@
 import ./helpers { ask, reply_to, state_after, tell }
-import ./rejection { Rejection }
 
 const registration = "UNIT W1 DE pump=P1 motor=M1"
 

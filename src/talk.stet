@@ -1,7 +1,7 @@
 // Handles one connection: it reads each line, parses it, and sends the reply.
-import error
 import net
 import server/listener
+import ./access { Access, Role }
 import ./protocol
 import ./queries
 import ./rejection { Rejection }
@@ -9,6 +9,7 @@ import ./reports
 import ./state { database }
 
 const max_line_size = 8_192  // About twice the longest UNIT line.
+const sign_in_timeout = 30s
 
 pub const options: listener.Options = listener.Options {
   idle_timeout: 10m,
@@ -17,31 +18,42 @@ pub const options: listener.Options = listener.Options {
   files_per_connection: 0,
 }
 
-pub fn handle_connection(edit connection: listener.Connection) {
+pub fn handle_connection(edit connection: listener.Connection, access: Access) {
+  claim before reports.save(_) { Access.role_for returned :gateway }
+  claim before queries.answer(_, _) { Access.role_for returned :engineer }
+
+  role = sign_in(edit connection, access) catch Rejection(rejection) {
+    return connection.send(rejection.reply())
+  }
+
+  connection.send("OK\n")
   loop {
     connection.mark_idle()  // A shutdown doesn't wait for a connection that is between requests.
-    line = connection.read_line(max_line_size)
-    reply = respond(line) catch e {
-      match e {
-        // The client may be speaking another protocol, so its later lines mustn't run as commands.
-        Rejection(:unknown) => return connection.send(Rejection.unknown.reply())
-        Rejection(rejection) => rejection.reply()
-        // Later reports may depend on the one that was lost, so they aren't read.
-        error.Error(failure) => {
-          Log.line("can't save a report: {failure}")
-          return connection.send(Rejection.down.reply())
-        }
-      }
+    reply = serve_request(edit connection, role) catch Rejection(rejection) {
+      connection.send(rejection.reply())
+      if rejection.closes_connection() { return }
+      continue
     }
 
-    connection.send(reply)
+    connection.send(reply else return)
   }
 }
 
-fn respond(line: [u8]) -> Text {
-  match protocol.parse(line) {
-    :report(report) => reports.save(report)
-    :query(query) => queries.answer(database.state(), query)
+fn sign_in(edit connection: listener.Connection, access: Access) -> Role {
+  connection.idle_timeout = sign_in_timeout
+  connection.mark_idle()
+  token = protocol.parse_sign_in(connection.read_line(max_line_size)) else fail Rejection.auth
+  connection.idle_timeout = options.idle_timeout
+  access.role_for(connection.socket, token)
+}
+
+// Returns the reply, or none if the client has quit.
+fn serve_request(edit connection: listener.Connection, role: Role) -> Text? {
+  match (protocol.parse(connection.read_line(max_line_size)), role) {
+    (:report(report), :gateway) => reports.save(report)
+    (:query(query), :engineer) => queries.answer(database.state(), query)
+    (:report(_), :engineer) | (:query(_), :gateway) => fail Rejection.denied
+    (:quit, _) => none
   }
 }
 
