@@ -1,0 +1,53 @@
+// Counts a group of parts by age. All of the statistics rest on these counts.
+must not panic
+
+import ./parts { Life }
+import ./values { Hours }
+
+pub type Cohort { pub readonly lives: List<Life>, failures: List<Life> }
+  claim @lives.is_sorted_by(life => life.hours)
+  claim @failures == @lives.filter(life => life.has_failed)
+
+pub fn Cohort.new(take lives: List<Life>) -> Cohort {
+  claim is_permutation(result.lives, old lives)
+
+  lives.sort_by_int(life => life.hours)
+  Cohort { failures: lives.filter(life => life.has_failed), lives }
+}
+
+// A part is still at risk at the very age when it fails or is last seen.
+pub fn Cohort.at_risk(self, age: Int) -> Size {
+  claim result == @lives.count(life => life.hours >= age)
+
+  @lives.size - @lives.partition_point(life => life.hours < age)
+}
+
+pub fn Cohort.failed_by(self, age: Int) -> Size {
+  claim result == @lives.count(life => life.has_failed and life.hours <= age)
+
+  prove @failures.is_sorted_by(life => life.hours)
+  prove @failures.count(life => life.hours <= age)
+    == @lives.count(life => life.has_failed and life.hours <= age)
+  count_through(@failures, age)
+}
+
+fn count_through(lives: [Life], age: Int) -> Size {
+  proved require lives.is_sorted_by(life => life.hours)
+  claim result == lives.count(life => life.hours <= age)
+
+  lives.partition_point(life => life.hours <= age)
+}
+
+// An age at which some of the parts at risk failed.
+pub data Loss { age: Hours, at_risk: Size, failed: Size }
+
+// In order of age.
+pub fn Cohort.losses(self) -> List<Loss> {
+  var ages = @failures.map(life => life.hours)
+  ages.dedup()
+  ages.map(age => Loss {
+    age,
+    at_risk: @at_risk(age),
+    failed: @failed_by(age) - @failed_by(age - 1),
+  })
+}
