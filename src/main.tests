@@ -1,7 +1,8 @@
 // These tests run the real main on a simulated network, disk and clock.
 import tasks
 import server/scenarios {
-  checkpoint, close, power_loss, send_sigterm, set_disk_fault, start, write_bytes,
+  checkpoint, close, day, move_clock, wait, power_loss, send_sigterm, set_disk_fault, start,
+  write_bytes,
 }
 import ./helpers
 import ./rejection { Rejection }
@@ -73,6 +74,16 @@ test "QUIT closes the connection" {
   with_server(() => {
     reply = write_bytes("gateway", "UNIT W1 DE pump=P1\nQUIT\n", 10s)
     expect reply.bytes() == "OK\n" and reply.is_closed()
+  })
+}
+
+test "a year of silence changes nothing" {
+  with_server(() => {
+    expect send("gateway", "UNIT W1 DE pump=P1\nHOURS W1 40\n") == "OK\nOK\n"
+    close("gateway")
+    move_clock(day * 365)
+    wait(1m)
+    expect ask("CURVE pump DE P1 40 41") == ["40 1 0 1.000000 - -", "41 0 0 - - -"]
   })
 }
 

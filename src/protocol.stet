@@ -1,6 +1,7 @@
 // Parses a line into a request. README.md lists the commands.
 import ./rejection { Rejection }
 import ./slots { PartNumber }
+import ./state { Group }
 import ./units { Event, Original, Unit }
 import ./values { Hours, Name }
 
@@ -10,7 +11,7 @@ pub type Request = report(Report) | query(Query) | quit
 pub type Report = register(serial: Name, unit: Unit) | record(serial: Name, at: Hours, event: Event)
 
 // What an engineer asks it.
-pub type Query = | show(serial: Name)
+pub type Query = show(serial: Name) | curve(group: Group, batch: Name, ages: List<Hours>)
 
 // Returns the token from a connection's first line.
 pub fn parse_sign_in(line: [u8]) -> Text? {
@@ -34,6 +35,8 @@ pub fn parse(line: [u8]) -> Request {
       parse_record(serial, at, event)
     }
     ["SHOW", serial] => :query(:show(parse_name(serial)))
+    ["CURVE", kind, market, batch, ..] =>
+      :query(:curve(parse_group(kind, market), parse_name(batch), words[4..].map(parse_hours)))
     ["QUIT"] => :quit
     [word, ..] if is_command(word) => fail Rejection.args
     else => fail Rejection.unknown
@@ -41,7 +44,7 @@ pub fn parse(line: [u8]) -> Request {
 }
 
 fn is_command(word: Str) -> Bool {
-  word is "UNIT" | "HOURS" | "FAIL" | "REPLACE" | "SHOW" | "QUIT"
+  word is "UNIT" | "HOURS" | "FAIL" | "REPLACE" | "SHOW" | "CURVE" | "QUIT"
 }
 
 fn parse_record(serial: Str, at: Str, event: Event) -> Request {
@@ -49,6 +52,10 @@ fn parse_record(serial: Str, at: Str, event: Event) -> Request {
 }
 
 fn parse_name(word: Str) -> Name { Name.of(word) else fail Rejection.bad_name }
+
+fn parse_group(kind: Str, market: Str) -> Group {
+  Group { kind: parse_name(kind), market: parse_name(market) }
+}
 
 fn parse_original(word: Str) -> Original {
   (kind, batch) = word.cut('=')

@@ -1,7 +1,26 @@
 // Answers engineers' queries. Each answer is a table.
+import cores
+import server/slots
+import ./curves { Curve, Point }
 import ./protocol { Query }
-import ./state { State }
+import ./rejection { Rejection }
+import ./state { database, State }
 import ./units { Unit }
+import ./values { Hours }
+
+// A query may hold every life of a market in memory, so only a few run at once.
+const max_running = 4
+const max_wait = 1m
+
+// Answers from what was on disk at one moment. Gateways go on reporting meanwhile.
+pub fn read(query: Query) -> Text {
+  reply = slots.run_when_free("queries", () => max_running, max_wait, () => {
+    snapshot = database.state()
+    cores.compute(() => answer(snapshot, query)) else fail Rejection.busy
+  })
+
+  reply else fail Rejection.busy
+}
 
 pub fn answer(state: State, query: Query) -> Text {
   run(state, query) catch rejection { rejection.reply() }
@@ -10,6 +29,7 @@ pub fn answer(state: State, query: Query) -> Text {
 fn run(state: State, query: Query) -> Text {
   match query {
     :show(serial) => unit_table(state.unit(serial))
+    :curve(group, batch, ages) => curve_table(Curve(state.lives(group, batch)), ages)
   }
 }
 
@@ -30,6 +50,19 @@ fn unit_table(unit: Unit) -> Text {
 
   format_table("market kind number batch hours last_seen", rows)
 }
+
+fn curve_table(curve: Curve, chosen_ages: [Hours]) -> Text {
+  ages = if chosen_ages.is_empty() { curve.corners() } else { copy chosen_ages }
+  rows = ages.map(age => format_point(curve.at(age)))
+  format_table("hours at_risk failed survival low high", rows)
+}
+
+fn format_point(point: Point) -> Text {
+  shares = [point.survival, point.interval?.low, point.interval?.high].map(format_share)
+  "{point.age} {point.at_risk} {point.failed} {shares.join(" ")}"
+}
+
+fn format_share(share: F64?) -> Text { share?.to_fixed(6) else "-" }
 
 // The first line says how many rows follow, and names their columns.
 fn format_table(columns: Str, rows: [Text]) -> Text {

@@ -9,6 +9,7 @@ pub table Rejection | explanation: Str {
   bad_parts         | "list 1 to 32 different kinds of part, each as kind=batch"
   no_unit           | "no such unit has been reported"
   no_part           | "no such part has been reported in this unit"
+  no_data           | "no parts of that kind, market or batch have been reported"
   conflict          | "this contradicts an earlier report"
   too_many          | "a unit can have had at most 100 parts of one kind"
   too_long          | "a line has at most 8192 bytes"

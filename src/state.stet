@@ -1,12 +1,27 @@
 // The stored data, and the rule that every change to it has to follow.
 import server/saved_state
 import server/store
+import ./parts { Life }
 import ./rejection { Rejection }
 import ./units { Event, Unit }
 import ./values { Hours, Name }
 
+// One kind of part in one market. Batches are only compared within a group.
+pub data Group { kind: Name, market: Name }
+
+// Finds units by a kind of part, their market and that part's batch.
+data UnitIndexes { batch: store.Index<(Name, Name, Name)> }
+
+UnitIndexes is store.Indexes<Name, Unit> {
+  fn add_keys(edit self, _serial: Name, unit: Unit) {
+    for slot in unit.slots {
+      for part in slot.parts { @batch.add((slot.kind, unit.market, part.batch)) }
+    }
+  }
+}
+
 // Units are keyed by their serial numbers.
-pub type State { units: store.Table<Name, Unit> = store.Table() }
+pub type State { units: store.Table<Name, Unit, store.InMemory, UnitIndexes> = store.Table() }
 
 pub State is store.Tables
 
@@ -58,4 +73,14 @@ pub fn State.record(edit self, serial: Name, at: Hours, event: Event) {
   var unit = @unit(serial)
   unit.record(at, event)
   @units.put(serial, unit)
+}
+
+pub fn State.lives(self, group: Group, batch: Name) -> List<Life> {
+  var lives = List<Life>()
+  for row in @units.all_with_key(it => it.batch, (group.kind, group.market, batch)) {
+    lives.append(row.value().lives(group.kind, batch))
+  }
+
+  if lives.is_empty() { fail Rejection.no_data }
+  lives
 }

@@ -6,7 +6,6 @@ import ./protocol
 import ./queries
 import ./rejection { Rejection }
 import ./reports
-import ./state { database }
 
 const max_line_size = 8_192  // About twice the longest UNIT line.
 const sign_in_timeout = 30s
@@ -20,7 +19,7 @@ pub const options: listener.Options = listener.Options {
 
 pub fn handle_connection(edit connection: listener.Connection, access: Access) {
   claim before reports.save(_) { Access.role_for returned :gateway }
-  claim before queries.answer(_, _) { Access.role_for returned :engineer }
+  claim before queries.read(_) { Access.role_for returned :engineer }
 
   role = sign_in(edit connection, access) catch Rejection(rejection) {
     return connection.send(rejection.reply())
@@ -51,7 +50,7 @@ fn sign_in(edit connection: listener.Connection, access: Access) -> Role {
 fn serve_request(edit connection: listener.Connection, role: Role) -> Text? {
   match (protocol.parse(connection.read_line(max_line_size)), role) {
     (:report(report), :gateway) => reports.save(report)
-    (:query(query), :engineer) => queries.answer(database.state(), query)
+    (:query(query), :engineer) => queries.read(query)
     (:report(_), :engineer) | (:query(_), :gateway) => fail Rejection.denied
     (:quit, _) => none
   }

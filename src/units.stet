@@ -3,6 +3,7 @@
 must not panic
 
 import server/store
+import ./parts { Life }
 import ./rejection { Rejection }
 import ./slots { PartNumber, Slot }
 import ./values { Hours, Name }
@@ -64,4 +65,10 @@ pub fn Unit.record(edit self, at: Hours, event: Event) {
 
 fn Unit.find_slot(self, kind: Name) -> Int {
   @slots.find_where(slot => slot.kind == kind) else fail Rejection.no_part
+}
+
+// The lives of the parts of this kind and batch that the unit has had.
+pub fn Unit.lives(self, kind: Name, batch: Name) -> List<Life> {
+  slot = @slots.first_where(each => each.kind == kind) else return []
+  slot.parts.filter(part => part.batch == batch).map(part => part.life(@meter))
 }
