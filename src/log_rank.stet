@@ -1,0 +1,76 @@
+// The log-rank test. If batches were alike, then at each age a batch's share of the failures would
+// tend to be its share of the parts at risk. This measures how far each batch is from that.
+import ./binomial
+import ./cohorts { Cohort }
+import ./parts { Life }
+import ./values { Hours }
+
+// Of the `total` failures that happened while both this batch and another had parts at risk,
+// `observed` were in this batch, and its fair share was `expected`.
+pub data Tally { observed: Int = 0, expected: F64 = 0.0, total: Int = 0 }
+
+// The failures to expect of one part that's at risk up to and including this age.
+data Hazard { age: Hours, cumulative: F64 }
+
+// Returns a tally for each batch, against all of the others together.
+pub fn compare(batches: [List<Life>]) -> List<Tally> {
+  // Past this age there's just one batch left, and nothing to compare it with.
+  horizon = batches.filter_map(oldest_age).sorted().reversed().get(1)
+    else return List.filled(batches.size, Tally {})
+
+  everyone = Cohort(batches.flatten())
+  hazards = hazards_of(everyone)
+  batches.map(lives => {
+    last_age = min(oldest_age(lives) else return Tally {}, horizon)
+    Tally {
+      observed: lives.count(life => life.has_failed and life.hours <= last_age),
+      // Adding up by part, and not by age, keeps the work small however many batches there are.
+      expected: lives.sum(life => hazard_at(hazards, min(life.hours, last_age))),
+      total: everyone.failed_by(last_age),
+    }
+  })
+}
+
+fn oldest_age(lives: List<Life>) -> Hours? { lives.map(life => life.hours).max() }
+
+fn hazards_of(cohort: Cohort) -> List<Hazard> {
+  var hazards = List<Hazard>(), cumulative = 0.0
+  for loss in cohort.losses() {
+    cumulative += F64(loss.failed) / F64(loss.at_risk)
+    hazards.push(Hazard { age: loss.age, cumulative })
+  }
+
+  hazards
+}
+
+fn hazard_at(hazards: [Hazard], age: Hours) -> F64 {
+  passed = hazards.partition_point(hazard => hazard.age <= age)
+  if passed == 0 { 0.0 } else { hazards[passed - 1].cumulative }
+}
+
+// Adds up one batch's tallies from separate markets, without comparing one market with another.
+pub fn combine(tallies: [Tally]) -> Tally {
+  Tally {
+    observed: tallies.sum(tally => tally.observed),
+    expected: tallies.sum(tally => tally.expected),
+    total: tallies.sum(tally => tally.total),
+  }
+}
+
+pub fn Tally.is_tested(self) -> Bool { @total > 0 }
+
+// How many times as fast as the others the batch fails. It's infinite if they never have.
+pub fn Tally.hazard_ratio(self) -> F64? {
+  if not @is_tested() { return none }
+  (F64(@observed) / @expected) / (F64(@total - @observed) / (F64(@total) - @expected))
+}
+
+// The chance that a batch as good as the others would have had this many of the failures, or more.
+//
+// The usual chi-squared approximation is far too sure of itself when few parts have failed, which
+// is just when a warning is wanted. This treats each failure as having the same chance of being the
+// batch's. Unequal chances would spread the count less, so it errs on the side of caution.
+pub fn Tally.p_value(self) -> F64? {
+  if not @is_tested() { return none }
+  binomial.at_least(@observed, trials: @total, chance: @expected / F64(@total))
+}
