@@ -30,7 +30,7 @@ test "it agrees with adding the trials one at a time" {
   chance = each(0.001, 0.25, 0.5, 0.97)
   var exactly: List<F64> = [1.0]
   for trials in 1..=40 {
-    (missed, hit) = (exactly + [0.0], [0.0] + exactly)
+    (missed, hit) = ((copy exactly) + [0.0], [0.0] + exactly)
     exactly = List.filled_by(trials + 1, i => missed[i] * (1.0 - chance) + hit[i] * chance)
     for hits in 0..=trials {
       expect (at_least(hits, trials, chance) / exactly[hits..].sum() - 1.0).abs() < 1e-10

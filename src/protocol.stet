@@ -11,7 +11,10 @@ pub type Request = report(Report) | query(Query) | quit
 pub type Report = register(serial: Name, unit: Unit) | record(serial: Name, at: Hours, event: Event)
 
 // What an engineer asks it.
-pub type Query = show(serial: Name) | curve(group: Group, batch: Name, ages: List<Hours>)
+pub type Query =
+  | show(serial: Name)
+  | curve(group: Group, batch: Name, ages: List<Hours>)
+  | rank_market(group: Group)
 
 // Returns the token from a connection's first line.
 pub fn parse_sign_in(line: [u8]) -> Text? {
@@ -37,6 +40,7 @@ pub fn parse(line: [u8]) -> Request {
     ["SHOW", serial] => :query(:show(parse_name(serial)))
     ["CURVE", kind, market, batch, ..] =>
       :query(:curve(parse_group(kind, market), parse_name(batch), words[4..].map(parse_hours)))
+    ["RANK", kind, market] => :query(:rank_market(parse_group(kind, market)))
     ["QUIT"] => :quit
     [word, ..] if is_command(word) => fail Rejection.args
     else => fail Rejection.unknown
@@ -44,7 +48,7 @@ pub fn parse(line: [u8]) -> Request {
 }
 
 fn is_command(word: Str) -> Bool {
-  word is "UNIT" | "HOURS" | "FAIL" | "REPLACE" | "SHOW" | "CURVE" | "QUIT"
+  word is "UNIT" | "HOURS" | "FAIL" | "REPLACE" | "SHOW" | "CURVE" | "RANK" | "QUIT"
 }
 
 fn parse_record(serial: Str, at: Str, event: Event) -> Request {

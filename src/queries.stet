@@ -3,6 +3,7 @@ import cores
 import server/slots
 import ./curves { Curve, Point }
 import ./protocol { Query }
+import ./rankings { Comparison, Finding }
 import ./rejection { Rejection }
 import ./state { database, State }
 import ./units { Unit }
@@ -30,6 +31,7 @@ fn run(state: State, query: Query) -> Text {
   match query {
     :show(serial) => unit_table(state.unit(serial))
     :curve(group, batch, ages) => curve_table(Curve(state.lives(group, batch)), ages)
+    :rank_market(group) => ranking_table(rankings.in_market(state, group))
   }
 }
 
@@ -63,6 +65,33 @@ fn format_point(point: Point) -> Text {
 }
 
 fn format_share(share: F64?) -> Text { share?.to_fixed(6) else "-" }
+
+fn ranking_table(findings: [Finding]) -> Text {
+  columns = "market batch parts failed observed expected ratio p evidence"
+  format_table(columns, findings.map(format_finding))
+}
+
+fn format_finding(finding: Finding) -> Text {
+  Comparison { market, batch, parts, failed, tally } = finding.comparison
+  cells: List<Text> = [
+    market,
+    batch,
+    "{parts} {failed} {tally.observed}",
+    tally.expected.to_fixed(2),
+    format_ratio(tally.hazard_ratio()),
+    format_p_value(tally.p_value()),
+    finding.evidence.word,
+  ]
+  cells.join(" ")
+}
+
+fn format_ratio(ratio: F64?) -> Text {
+  if ratio == F64.infinity() { "inf" } else { ratio?.to_fixed(2) else "-" }
+}
+
+fn format_p_value(p_value: F64?) -> Text {
+  if p_value is some(p) and p < 1e-6 { "<0.000001" } else { format_share(p_value) }
+}
 
 // The first line says how many rows follow, and names their columns.
 fn format_table(columns: Str, rows: [Text]) -> Text {

@@ -78,9 +78,20 @@ pub fn State.record(edit self, serial: Name, at: Hours, event: Event) {
 pub fn State.lives(self, group: Group, batch: Name) -> List<Life> {
   var lives = List<Life>()
   for row in @units.all_with_key(it => it.batch, (group.kind, group.market, batch)) {
-    lives.append(row.value().lives(group.kind, batch))
+    lives.append(row.read(unit => unit.lives(group.kind, batch)))
   }
 
   if lives.is_empty() { fail Rejection.no_data }
   lives
+}
+
+// In order of name. This jumps from one batch to the next, without visiting the units between.
+pub fn State.batches(self, group: Group) -> List<Name> {
+  var batches = List<Name>(), last: (Name, Name, Name)? = none
+  loop {
+    var rest = @units.all_by(it => it.batch).under((group.kind, group.market)).after(last)
+    key = rest.next()?.walk_key() else return batches
+    batches.push(key.2)
+    last = key
+  }
 }
