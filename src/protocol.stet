@@ -15,6 +15,9 @@ pub type Query =
   | show(serial: Name)
   | curve(group: Group, batch: Name, ages: List<Hours>)
   | rank_market(group: Group)
+  | rank_kind(kind: Name)
+  | compare(group: Group, first: Name, second: Name)
+  | markets
 
 // Returns the token from a connection's first line.
 pub fn parse_sign_in(line: [u8]) -> Text? {
@@ -41,6 +44,10 @@ pub fn parse(line: [u8]) -> Request {
     ["CURVE", kind, market, batch, ..] =>
       :query(:curve(parse_group(kind, market), parse_name(batch), words[4..].map(parse_hours)))
     ["RANK", kind, market] => :query(:rank_market(parse_group(kind, market)))
+    ["RANK", kind] => :query(:rank_kind(parse_name(kind)))
+    ["COMPARE", kind, market, first, second] =>
+      :query(:compare(parse_group(kind, market), parse_name(first), parse_name(second)))
+    ["MARKETS"] => :query(:markets)
     ["QUIT"] => :quit
     [word, ..] if is_command(word) => fail Rejection.args
     else => fail Rejection.unknown
@@ -48,7 +55,8 @@ pub fn parse(line: [u8]) -> Request {
 }
 
 fn is_command(word: Str) -> Bool {
-  word is "UNIT" | "HOURS" | "FAIL" | "REPLACE" | "SHOW" | "CURVE" | "RANK" | "QUIT"
+  word is "UNIT" | "HOURS" | "FAIL" | "REPLACE" | "SHOW" | "CURVE" | "RANK" | "COMPARE" | "MARKETS"
+    | "QUIT"
 }
 
 fn parse_record(serial: Str, at: Str, event: Event) -> Request {

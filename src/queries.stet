@@ -32,7 +32,16 @@ fn run(state: State, query: Query) -> Text {
     :show(serial) => unit_table(state.unit(serial))
     :curve(group, batch, ages) => curve_table(Curve(state.lives(group, batch)), ages)
     :rank_market(group) => ranking_table(rankings.in_market(state, group))
+    :rank_kind(kind) => ranking_table(rankings.in_every_market(state, kind))
+    :compare(group, first, second) =>
+      ranking_table(rankings.head_to_head(state, group, first, second))
+    :markets => markets_table(state)
   }
+}
+
+fn markets_table(state: State) -> Text {
+  rows = state.groups().map(group => "{group.kind} {group.market} {state.batches(group).size}")
+  format_table("kind market batches", rows)
 }
 
 fn unit_table(unit: Unit) -> Text {
@@ -74,7 +83,7 @@ fn ranking_table(findings: [Finding]) -> Text {
 fn format_finding(finding: Finding) -> Text {
   Comparison { market, batch, parts, failed, tally } = finding.comparison
   cells: List<Text> = [
-    market,
+    if market is some(name) { name } else { "*" },
     batch,
     "{parts} {failed} {tally.observed}",
     tally.expected.to_fixed(2),

@@ -26,6 +26,17 @@ test "a curve counts each part for the hours that it was observed" {
     == Rejection.no_data.reply()
 }
 
+test "MARKETS lists where each kind of part is, and in how many batches" {
+  expect reply_to(State(), "MARKETS") == "OK 0 kind market batches\n"
+  state = state_after([
+    "UNIT W1 FR pump=P1",
+    "UNIT W2 DE pump=P1 motor=M1",
+    "UNIT W3 DE pump=P1",
+    "REPLACE W3 5 pump 1 P10",
+  ])
+  expect ask(state, "MARKETS") == ["motor DE 1", "pump DE 2", "pump FR 1"]
+}
+
 // ## A model of the real machines, in which each part has a stopwatch of its own.
 
 type Machine = Int where 0 <= it <= 2

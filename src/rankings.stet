@@ -4,8 +4,9 @@ import ./rejection { Rejection }
 import ./state { Group, State }
 import ./values { Name }
 
-// One batch against the others in its market.
-pub data Comparison { market: Name, batch: Name, parts: Int, failed: Int, tally: Tally }
+// One batch against the others in its market. If `market` is none, it's the sum of that batch's
+// comparisons in each of its markets.
+pub data Comparison { market: Name?, batch: Name, parts: Int, failed: Int, tally: Tally }
 
 pub table Evidence | word: Str {
   strong           | "strong"
@@ -19,6 +20,35 @@ pub data Finding { comparison: Comparison, evidence: Evidence }
 
 pub fn in_market(state: State, group: Group) -> List<Finding> {
   rank(compare(state, group, state.batches(group)))
+}
+
+// Leaves out the market's other batches, since one that's very bad can hide another that's poor.
+pub fn head_to_head(state: State, group: Group, first: Name, second: Name) -> List<Finding> {
+  if first == second { fail Rejection.same }
+  rank(compare(state, group, [first, second]))
+}
+
+// A bad batch that was spread thinly may not stand out in any one market, so each batch that went
+// to several also has its evidence added up.
+pub fn in_every_market(state: State, kind: Name) -> List<Finding> {
+  groups = state.groups().filter(group => group.kind == kind)
+  var comparisons = groups.flat_map(group => compare(state, group, state.batches(group)))
+  by_batch = comparisons.group_by(comparison => comparison.batch)
+  for batch, markets in by_batch {
+    if markets.size > 1 { comparisons.push(combine(batch, markets)) }
+  }
+
+  rank(comparisons)
+}
+
+fn combine(batch: Name, markets: [Comparison]) -> Comparison {
+  Comparison {
+    market: none,
+    batch,
+    parts: markets.sum(each => each.parts),
+    failed: markets.sum(each => each.failed),
+    tally: log_rank.combine(markets.map(each => each.tally)),
+  }
 }
 
 // Every comparison is made here, and of just one group's parts.

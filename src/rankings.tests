@@ -72,6 +72,43 @@ test "a batch isn't blamed for having gone to a harsh market" {
   expect rows.size == 2 and rows.all(row => row.words().get(6) == "1.00" and row.ends_with(" none"))
 }
 
+test "nor is it blamed when its markets are added up" {
+  rows = ask(state_with_two_markets(), "RANK pump")
+  expect rows.size == 6 and rows.all(row => row.ends_with(" none"))
+  expect rows.any(row => row.starts_with("* A 550 101 101 101.00 1.00 "))
+}
+
+test "evidence that's too thin in each market adds up across them" {
+  var state = State()
+  for market in ["DE", "FR", "IT", "PL"] {
+    ship(edit state, market, "good", pumps(0, 50))
+    ship(edit state, market, "poor", pumps(4, 50))
+    expect verdicts(state, "RANK pump {market}") == ["{market} poor none", "{market} good none"]
+  }
+
+  expect ask(state, "RANK pump")[0] == "* poor 200 16 16 8.00 inf 0.000015 strong"
+  expect reply_to(state, "RANK drum") == Rejection.no_data.reply()
+}
+
+test "batches that share no market are never compared" {
+  var state = State()
+  ship(edit state, "DE", "A", pumps(40, 50))
+  ship(edit state, "DE2", "B", pumps(0, 50))
+  expect tell(edit state, "UNIT W1 DE motor=B") == "OK\n"
+  expect verdicts(state, "RANK pump") == ["DE A untested", "DE2 B untested"]
+  expect reply_to(state, "COMPARE pump DE A B") == Rejection.no_data.reply()
+}
+
+test "comparing two batches shows a poor one that a worse one hides" {
+  var state = State()
+  ship(edit state, "DE", "awful", pumps(90, 100))
+  ship(edit state, "DE", "poor", pumps(20, 100))
+  ship(edit state, "DE", "good", pumps(0, 100))
+  expect verdicts(state, "RANK pump DE") == ["DE awful strong", "DE poor none", "DE good none"]
+  expect verdicts(state, "COMPARE pump DE good poor") == ["DE poor strong", "DE good none"]
+  expect reply_to(state, "COMPARE pump DE good good") == Rejection.same.reply()
+}
+
 expect [0.0009, 0.001, 0.0099, 0.01, 0.049, 0.05].map(p => weigh(p, 1))
   == [:strong, :moderate, :moderate, :weak, :weak, :absent]
 

@@ -10,6 +10,7 @@ pub table Rejection | explanation: Str {
   no_unit           | "no such unit has been reported"
   no_part           | "no such part has been reported in this unit"
   no_data           | "no parts of that kind, market or batch have been reported"
+  same              | "name two different batches"
   conflict          | "this contradicts an earlier report"
   too_many          | "a unit can have had at most 100 parts of one kind"
   too_long          | "a line has at most 8192 bytes"

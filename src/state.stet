@@ -95,3 +95,14 @@ pub fn State.batches(self, group: Group) -> List<Name> {
     last = key
   }
 }
+
+// In order of kind, and then of market.
+pub fn State.groups(self) -> List<Group> {
+  var groups = List<Group>(), last: (Name, Name)? = none
+  loop {
+    var rest = @units.all_by(it => it.batch).after(last)
+    (kind, market, _) = rest.next()?.walk_key() else return groups
+    groups.push(Group { kind, market })
+    last = (kind, market)
+  }
+}
