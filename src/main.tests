@@ -164,6 +164,31 @@ test "a bad argument leaves the connection open, but a line that isn't a command
   })
 }
 
+test "reports that are sent together are each answered in order, and half a line waits" {
+  with_server(() => {
+    replies = send(
+      "gateway",
+      """
+        UNIT W1 DE pump=P1
+        HOURS W2 10
+        HOURS W1 20
+        HOURS W1 soon
+        HOURS W1 30
+        MARKETS
+        HOURS W1 40
+        HOURS W1 50
+        """,
+    )
+    (missing, bad) = (Rejection.no_unit.reply(), Rejection.bad_number.reply())
+    expect replies == "OK\n{missing}OK\n{bad}OK\n{Rejection.denied.reply()}OK\n"
+    expect ask("SHOW W1") == ["DE pump 1 P1 40 running"]
+
+    expect send("gateway", "0\nHOURS W1 900") == "OK\n"
+    close("gateway")
+    expect ask("SHOW W1") == ["DE pump 1 P1 500 running"]
+  })
+}
+
 test "a line that is too long closes the connection" {
   with_server(() => {
     reply = write_bytes("gateway", "UNIT {"W".repeat(8_188)}\n", 10s)

@@ -4,10 +4,12 @@ import ./protocol { Report }
 import ./rejection { Rejection }
 import ./state { database, State }
 
-// Returns the reply, once the report is on disk. If this fails, it may or may not have been saved.
-pub fn save(report: Report) -> Text {
-  database.change(rules.no_caller(), (state, _) => answer(edit state, report)) catch failure {
-    Log.line("can't save a report: {failure}")
+// Returns the replies, once the reports are on disk. If this fails, they may or may not be saved.
+pub fn save(reports: [Report]) -> Text {
+  database.change(rules.no_caller(), (state, _) => {
+    reports.map(report => answer(edit state, report)).join("")
+  }) catch failure {
+    Log.line("can't save reports: {failure}")
     fail Rejection.down
   }
 }

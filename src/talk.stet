@@ -2,13 +2,16 @@
 import net
 import server/listener
 import ./access { Access, Role }
-import ./protocol
+import ./protocol { Report }
 import ./queries
 import ./rejection { Rejection }
 import ./reports
 
 const max_line_size = 8_192  // About twice the longest UNIT line.
 const sign_in_timeout = 30s
+
+// This many of the largest possible units still fit in one change to the store.
+const max_reports_per_save = 200
 
 pub const options: listener.Options = listener.Options {
   idle_timeout: 10m,
@@ -49,11 +52,26 @@ fn sign_in(edit connection: listener.Connection, access: Access) -> Role {
 // Returns the reply, or none if the client has quit.
 fn serve_request(edit connection: listener.Connection, role: Role) -> Text? {
   match (protocol.parse(connection.read_line(max_line_size)), role) {
-    (:report(report), :gateway) => reports.save(report)
+    (:report(report), :gateway) => reports.save(gather_reports(edit connection, report))
     (:query(query), :engineer) => queries.read(query)
     (:report(_), :engineer) | (:query(_), :gateway) => fail Rejection.denied
     (:quit, _) => none
   }
+}
+
+// Takes the reports that have already arrived behind the first, so that they share one write to
+// the disk. It never waits, and leaves any other line to be read in its turn.
+fn gather_reports(edit connection: listener.Connection, first: Report) -> List<Report> {
+  var gathered: List<Report> = [first]
+  while gathered.size < max_reports_per_save {
+    end = connection.buffered().first_items(max_line_size).find('\n') else break
+    request = protocol.parse(connection.buffered()[..end]) catch _ { break }
+    :report(report) = request else break
+    gathered.push(report)
+    connection.skip(end + 1)
+  }
+
+  gathered
 }
 
 // The listener calls this whenever a connection ends, unless handle_connection returned normally.
