@@ -11,6 +11,10 @@ import unix
 const gateway_token = "gateway-token-0123456789"
 const engineer_token = "engineer-token-0123456789"
 
+const gateways = 100
+const engineers = 6
+const max_hours = 200_000
+
 // Sends the requests on a new connection, and returns the lines of their replies.
 fn converse(port: net.Port, token: Str, requests: Str) -> List<Text> {
   socket = net.connect("127.0.0.1", port)
@@ -33,20 +37,83 @@ fn report(port: net.Port, requests: Str) {
   if replies.any(reply => reply != "OK") { panic("a report was rejected") }
 }
 
-fn main() {
+fn ask(port: net.Port, query: Str) -> List<Text> {
+  var rows = converse(port, engineer_token, "{query}\n")
+  heading = rows.remove(0)
+  if not heading.starts_with("OK {rows.size} ") { panic("a query's answer isn't whole") }
+  rows
+}
+
+// Unit n runs for n hours, so there's one at every age that's allowed. Half of the pumps from
+// batch P7 fail, and about a twentieth of the others. Every belt does, for the longest curve.
+fn fleet_reports(gateway: Int) -> Text {
+  var requests = ""
+  for n in gateway..=max_hours by gateways {
+    requests.add("UNIT W{n} DE pump=P{n % 101} belt=B\nFAIL W{n} {n} belt 1\n")
+    one_in = if n % 101 == 7 { 2 } else { 20 }
+    if n % one_in == 0 { requests.add("FAIL W{n} {n} pump 1\n") }
+  }
+
+  requests
+}
+
+fn check_fleet(port: net.Port) {
+  accused = ask(port, "RANK pump").filter(row => not row.ends_with(" none"))
+  [row] = accused else panic("just one batch should stand out")
+  if not (row.starts_with("DE P7 ") and row.ends_with(" strong")) { panic("P7 wasn't caught") }
+
+  curve = ask(port, "CURVE belt DE B")
+  if curve.size != max_hours + 1 { panic("the curve should fall at every age") }
+  for age, point in curve {
+    if not point.starts_with("{age} {max_hours + 1 - age} {age + 1} ") { panic("a count is wrong") }
+  }
+}
+
+fn longest_name(n: Int) -> Text { n.zero_pad(64) }
+
+// A unit with as many parts as are allowed, each with the longest names.
+fn largest_unit_reports() -> Text {
+  name = longest_name(0)
+  kinds = List.filled_by(32, i => longest_name(i))
+  var requests = "UNIT {name} {name} {kinds.map(kind => "{kind}={name}").join(" ")}\n"
+  for kind in kinds {
+    for n in 1..100 {
+      requests.add("REPLACE {name} {n} {kind} {n} {longest_name(n)}\n")
+    }
+  }
+
+  requests
+}
+
+fn start_server(port: net.Port) -> exec.Child {
   program = Env.get("PROGRAM") else panic("PROGRAM isn't set")
-  port = settings.port("PORT") else panic("PORT isn't set")
-  io.save("tokens", "europe 1 {gateway_token}\nann 2 {engineer_token}\n")
   command = exec.any_program(program, ["--listen", "127.0.0.1:{port}", "--tokens", "tokens"])
   :started(server) = exec.start(command, exec.Start { output: :pipe, error: :inherit })
     else panic("the server didn't start")
   if Exec.stream(server, :output)?.next() is none { panic("the server didn't start") }
+  server
+}
 
-  _ = tasks.map_index(100, i => report(port, "UNIT W{i} DE pump=P1\n"))
-
+fn stop_server(take server: exec.Child) {
   // On Windows, :term is a kill.
   stopped = exec.stop(server, :term, 10s)
   if stopped is not :exited(0) and Process.system() is not :windows {
     panic("the server didn't stop cleanly")
   }
+}
+
+fn main() {
+  port = settings.port("PORT") else panic("PORT isn't set")
+  io.save("tokens", "europe 1 {gateway_token}\nann 2 {engineer_token}\n")
+
+  server = start_server(port)
+  _ = tasks.map_index(gateways, gateway => report(port, fleet_reports(gateway)))
+  check_fleet(port)
+  report(port, largest_unit_reports())
+  stop_server(server)
+
+  restarted = start_server(port)
+  _ = tasks.map_index(engineers, _ => check_fleet(port))
+  if ask(port, "SHOW {longest_name(0)}").size != 3_200 { panic("the largest unit lost a part") }
+  stop_server(restarted)
 }
