@@ -25,9 +25,6 @@ pub fn Cohort.at_risk(self, age: Int) -> Size {
 pub fn Cohort.failed_by(self, age: Int) -> Size {
   claim result == @lives.count(life => life.has_failed and life.hours <= age)
 
-  prove @failures.is_sorted_by(life => life.hours)
-  prove @failures.count(life => life.hours <= age)
-    == @lives.count(life => life.has_failed and life.hours <= age)
   count_through(@failures, age)
 }
 

@@ -78,11 +78,4 @@ pub proof fn counts_only_what_was_observed(lives: List<Life>, age: Hours) {
 
   // Survival is estimated at every age that some part reached, and is never promised past that.
   claim (point.survival is not none) == lives.any(life => life.hours >= age)
-
-  permutation_filter(Curve(lives).cohort.lives, lives, life => life.hours >= age)
-  permutation_filter(
-    Curve(lives).cohort.lives,
-    lives,
-    life => life.has_failed and life.hours <= age,
-  )
 }
