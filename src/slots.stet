@@ -51,6 +51,13 @@ pub fn Slot.record_replacement(edit self, number: PartNumber, at: Hours, batch: 
       and @parts[number].life(at) == parts.Life { hours: 0, has_failed: false }
   }
 
+  // A part that's running can be replaced at any time since it was fitted.
+  claim if number == old @parts.size
+      and number < max_parts
+      and (old @parts)[number - 1].status is :running {
+    succeeds == ((old @parts)[number - 1].fitted_at <= at)
+  }
+
   // A report that's repeated or rejected changes nothing.
   claim if not is_new { self == old self }
 

@@ -53,6 +53,25 @@ pub fn Unit.record(edit self, at: Hours, event: Event) {
   // A plain reading is always accepted, and never fails or replaces a part.
   claim if event is :reading { succeeds and @slots == old @slots }
 
+  claim @slots.size == old @slots.size
+  claim every i, slot in @slots {
+    every j, part in slot.parts {
+      earlier = (old @slots)[i].parts.get(j)
+
+      // A part only fails by a report that names it, and at the hour that the report gives.
+      is_named = event == :failure(slot.kind, j + 1) and part.status == :failed(at)
+      if part.status is :failed(_) { earlier?.status == part.status or is_named }
+    }
+  }
+
+  // A new part's hours count from its own report, however late that comes, and no other's start
+  // moves.
+  claim every i, slot in @slots {
+    every j, part in slot.parts {
+      part.fitted_at == ((old @slots)[i].parts.get(j)?.fitted_at else at)
+    }
+  }
+
   match event {
     :reading => {}
     :failure(kind, number) => @slots[@find_slot(kind)].record_failure(number, at)
