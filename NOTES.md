@@ -17,3 +17,18 @@
 5. A report that is sent twice counts once, and one that arrives late counts as if it were on time.
 6. A report that was acknowledged is never lost, and one that was rejected changes nothing.
 7. Only gateways can report, and only engineers can read the results.
+
+## Other rules
+- Names are compared exactly, so `DE` and `de` are different markets.
+- A unit stays in one market. Reporting it again with another market or other original parts is a
+  conflict.
+- Any gateway may report on any unit. Tokens are read only when the server starts.
+- An accepted `FAIL` or `REPLACE` is also a reading of the meter, so the unit's other parts count as
+  observed until then.
+- A unit that has reported no hours is at risk at age zero only.
+- A late `FAIL` or `REPLACE` takes back the hours that the part had been credited with after it.
+- A client has 30 seconds to sign in, and may then be idle for 10 minutes. The server closes the
+  connection after `ERR auth`, `ERR unknown`, `ERR too_long` and `ERR down`.
+- Four queries run at once, and one that has waited a minute for its turn gets `ERR busy`.
+- Units are never removed, and all are held in memory. When that's nearly full, a report that adds
+  data gets `ERR down`, and a query that doesn't fit has its connection reset.
