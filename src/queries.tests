@@ -1,4 +1,6 @@
-import ./helpers { ask, reply_to, state_after, tell }
+import random
+import ./fleets { Fleet }
+import ./helpers { ask, reply_to, state_after }
 
 test "a curve counts each part for the hours that it was observed" {
   state = state_after([
@@ -37,94 +39,73 @@ test "MARKETS lists where each kind of part is, and in how many batches" {
   expect ask(state, "MARKETS") == ["motor DE 1", "pump DE 2", "pump FR 1"]
 }
 
-// ## A model of the real machines, in which each part has a stopwatch of its own.
+// ## Against a model of the real machines
+
+fn expect_curves_match(state: State, fleet: Fleet) {
+  last_age = fleet.hours_run() + 1
+  for names, parts in fleet.parts.group_by(part => "{part.kind} {part.market} {part.batch}") {
+    ages = List.filled_by(last_age + 1, age => "{age}").join(" ")
+    rows = ask(state, "CURVE {names} {ages}")
+    for age in 0..=last_age {
+      at_risk = parts.count(part => part.hours_reported >= age)
+      failed = parts.count(part => part.is_broken and part.hours_run <= age)
+      expect rows[age].starts_with("{age} {at_risk} {failed} ")
+    }
+  }
+}
+
+fn expect_units_match(state: State, fleet: Fleet) {
+  for machine, parts in fleet.parts.group_by(part => part.machine) {
+    rows = parts.sorted_by(part => part.kind[..]).map(part => {
+      last_seen = if part.is_broken {
+        "failed"
+      } else if part.is_fitted {
+        "running"
+      } else {
+        "removed"
+      }
+
+      "{part.market} {part.kind} {part.number} {part.batch} {part.hours_reported} {last_seen}"
+    })
+
+    expect ask(state, "SHOW W{machine}") == rows
+  }
+}
+
+fn expect_markets_match(state: State, fleet: Fleet) {
+  groups = fleet.parts.group_by(part => "{part.kind} {part.market}")
+  rows = groups.map((names, parts) => "{names} {Set.of(parts.map(part => part.batch)).size}")
+  expect ask(state, "MARKETS") == rows.sorted()
+}
 
 type Machine = Int where 0 <= it <= 2
 type Kind = pump | motor
 type Batch = a | b
-type Action = run_an_hour | report_hours | break_down(Kind) | swap(Kind, Batch) | resend(Size)
+type Step = run_an_hour | report_hours | break_down(Kind) | swap(Kind, Batch) | resend(Size)
 
-data ModelPart {
-  machine: Machine,
-  kind: Kind,
-  batch: Batch = :a,
-  number: Int = 1,
-  hours_run: Int = 0,
-  hours_reported: Int = 0,
-  is_fitted: Bool = true,
-  is_broken: Bool = false,
-}
-
-type World { meters: List<Int> = [0, 0, 0], parts: List<ModelPart> = [], sent: List<Text> = [] }
-
-fn market_of(machine: Machine) -> Str {
-  if machine == 2 { "FR" } else { "DE" }
-}
-
-fn World.new() -> World {
-  var world = World {}
-  for machine in 0..=2 {
-    world.sent.push("UNIT W{machine} {market_of(machine)} pump=a motor=a")
-    for kind in Kind.all { world.parts.push(ModelPart { machine, kind }) }
+test "every curve's counts agree with the parts' own stopwatches" (steps: List<(Machine, Step)>) {
+  var fleet = Fleet()
+  for market in ["DE", "DE", "FR"] { fleet.ship(market, [("pump", "a"), ("motor", "a")]) }
+  for (machine, step) in steps {
+    fleet.act(machine, match step {
+      :run_an_hour => :run_an_hour
+      :report_hours => :report_hours
+      :break_down(kind) => :break_down(kind.name)
+      :swap(kind, batch) => :swap(kind.name, batch.name)
+      :resend(position) => :resend(position)
+    })
   }
 
-  world
+  expect_curves_match(fleet.delivered_in_order(), fleet)
 }
 
-fn World.act(edit self, machine: Machine, action: Action) {
-  unit_now: Text = "W{machine} {@meters[machine]}"
-  match action {
-    :run_an_hour => {
-      @meters[machine] += 1
-      for edit part in @parts {
-        if part.machine == machine and part.is_fitted and not part.is_broken { part.hours_run += 1 }
-      }
-    }
-    :report_hours => @send(machine, "HOURS {unit_now}")
-    :break_down(kind) => {
-      at = @find_fitted(machine, kind)
-      if @parts[at].is_broken { return }
-      @parts[at].is_broken = true
-      @send(machine, "FAIL {unit_now} {kind.name} {@parts[at].number}")
-    }
-    :swap(kind, batch) => {
-      at = @find_fitted(machine, kind)
-      number = @parts[at].number
-      if number == 100 { return }
-      @parts[at].is_fitted = false
-      @parts.push(ModelPart { machine, kind, batch, number: number + 1 })
-      @send(machine, "REPLACE {unit_now} {kind.name} {number} {batch.name}")
-    }
-    :resend(position) => @sent.push(@sent[position % @sent.size])
-  }
-}
-
-fn World.find_fitted(self, machine: Machine, kind: Kind) -> Int {
-  @parts.find_where(part => part.machine == machine and part.kind == kind and part.is_fitted)
-    else panic("a machine always has one part of each kind")
-}
-
-fn World.send(edit self, machine: Machine, line: Str) {
-  @sent.push(line)
-  for edit part in @parts {
-    if part.machine == machine { part.hours_reported = part.hours_run }
-  }
-}
-
-test "every curve's counts agree with the parts' own stopwatches" (steps: List<(Machine, Action)>) {
-  var world = World()
-  for (machine, action) in steps { world.act(machine, action) }
-
-  var state = State()
-  for line in world.sent { expect tell(edit state, line) == "OK\n" }
-
-  cohorts =
-    world.parts.group_by(part => "{part.kind.name} {market_of(part.machine)} {part.batch.name}")
-  for names, parts in cohorts {
-    for age in 0..=world.meters.sum() + 1 {
-      at_risk = parts.count(part => part.hours_reported >= age)
-      failed = parts.count(part => part.is_broken and part.hours_run <= age)
-      expect ask(state, "CURVE {names} {age}")[0].starts_with("{age} {at_risk} {failed} ")
-    }
-  }
+test "a fleet's reports give the right answers, in any order and however often they come" (
+  seed: u64,
+) {
+  var rng = random.new(seed)
+  fleet = fleets.draw(edit rng)
+  state = fleet.delivered_in_any_order(edit rng)
+  expect_units_match(state, fleet)
+  expect_curves_match(state, fleet)
+  expect_markets_match(state, fleet)
 }

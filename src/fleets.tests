@@ -1,0 +1,160 @@
+// A model of the real machines, in which each part has a stopwatch of its own. It shares no code
+// with the server, so it says what the answers should be.
+import random
+import ./helpers { tell }
+import ./rejection { Rejection }
+import ./state { State }
+
+// Some names begin with others, or differ only in case, and every kind uses the same batch names.
+pub const kinds: List<Text> = ["motor", "pump", "pump2"]
+pub const markets: List<Text> = ["DE", "DE2", "de"]
+pub const batches: List<Text> = ["B1", "B10", "B2", "DE"]
+
+pub type Action =
+  | run_an_hour
+  | report_hours
+  | break_down(kind: Text)
+  | swap(kind: Text, batch: Text)
+  | resend(Size)
+
+// `announced_by` is the position of the message that tells the server of this part.
+pub data ModelPart {
+  machine: Size,
+  market: Text,
+  kind: Text,
+  batch: Text,
+  announced_by: Size,
+  number: Int = 1,
+  hours_run: Int = 0,
+  hours_reported: Int = 0,
+  is_fitted: Bool = true,
+  is_broken: Bool = false,
+}
+
+data Machine { market: Text, announced_by: Size, meter: Int = 0 }
+
+// `needs` has the positions of the messages that announce its unit and the part that it names.
+pub data Message { line: Text, needs: List<Size> = [] }
+
+pub type Fleet {
+  machines: List<Machine> = [],
+  pub readonly parts: List<ModelPart> = [],
+  pub readonly sent: List<Message> = [],
+}
+
+pub fn Fleet.new() -> Fleet { Fleet {} }
+
+pub fn Fleet.hours_run(self) -> Int { @machines.sum(machine => machine.meter) }
+
+// Adds a machine with a part of each (kind, batch). The first is W0, the next is W1, and so on.
+pub fn Fleet.ship(edit self, market: Str, originals: [(Text, Text)]) {
+  (machine, announced_by) = (@machines.size, @sent.size)
+  @machines.push(Machine { market, announced_by })
+  for (kind, batch) in originals {
+    @parts.push(ModelPart { machine, market, kind, batch, announced_by })
+  }
+
+  listed = originals.map(((kind, batch)) => "{kind}={batch}").join(" ")
+  @sent.push(Message { line: "UNIT W{machine} {market} {listed}" })
+}
+
+pub fn Fleet.act(edit self, machine: Size, action: Action) {
+  unit_now: Text = "W{machine} {@machines[machine].meter}"
+  match action {
+    :run_an_hour => {
+      @machines[machine].meter += 1
+      for edit part in @parts {
+        if part.machine == machine and part.is_fitted and not part.is_broken { part.hours_run += 1 }
+      }
+    }
+    :report_hours => @send(machine, "HOURS {unit_now}", none)
+    :break_down(kind) => {
+      at = @find_fitted(machine, kind)
+      if @parts[at].is_broken { return }
+      @parts[at].is_broken = true
+      @send(machine, "FAIL {unit_now} {kind} {@parts[at].number}", at)
+    }
+    :swap(kind, batch) => {
+      at = @find_fitted(machine, kind)
+      (market, number) = (@parts[at].market, @parts[at].number)
+      if number == 100 { return }
+      @parts[at].is_fitted = false
+      announced_by = @sent.size
+      @parts.push(ModelPart { machine, market, kind, batch, announced_by, number: number + 1 })
+      @send(machine, "REPLACE {unit_now} {kind} {number} {batch}", at)
+    }
+    :resend(position) => @sent.push(@sent[position % @sent.size])
+  }
+}
+
+fn Fleet.find_fitted(self, machine: Size, kind: Str) -> Size {
+  @parts.find_where(part => part.machine == machine and part.kind == kind and part.is_fitted)
+    else panic("a machine always has one part of each of its kinds")
+}
+
+fn Fleet.send(edit self, machine: Size, line: Str, named_part: Size?) {
+  var needs: List<Size> = [@machines[machine].announced_by]
+  if named_part is some(at) { needs.push(@parts[at].announced_by) }
+  @sent.push(Message { line, needs })
+  for edit part in @parts {
+    if part.machine == machine { part.hours_reported = part.hours_run }
+  }
+}
+
+// Up to 60 machines that each run for a few hours, so that ties are common. Parts from batch B10
+// break more often than the others, so that there's sometimes evidence to find.
+pub fn draw(edit rng: random.Rng) -> Fleet {
+  var fleet = Fleet()
+  market_count = 1 + rng.below(markets.size)
+  for machine in 0..=rng.below(60) {
+    var fitted = copy kinds
+    rng.shuffle(edit fitted)
+    fitted.truncate(1 + rng.below(kinds.size))
+    fleet.ship(markets[rng.below(market_count)], fitted.map(kind => (kind, draw_batch(edit rng))))
+    for _ in 0..rng.below(16) {
+      kind = fitted[rng.below(fitted.size)]
+      is_frail = fleet.parts[fleet.find_fitted(machine, kind)].batch == "B10"
+      action: Action = match rng.below(12) {
+        0 | 1 => :report_hours
+        2 => :swap(kind, draw_batch(edit rng))
+        3 => :resend(rng.below(1_000))
+        4 => :break_down(kind)
+        5..=7 if is_frail => :break_down(kind)
+        else => :run_an_hour
+      }
+
+      fleet.act(machine, action)
+    }
+  }
+
+  fleet
+}
+
+fn draw_batch(edit rng: random.Rng) -> Text { batches[rng.below(batches.size)] }
+
+pub fn Fleet.delivered_in_order(self) -> State {
+  var state = State()
+  for message in @sent { expect tell(edit state, message.line) == "OK\n" }
+  state
+}
+
+// Sends every message in a random order, and again in another, until each has been accepted. One
+// may only be refused, and has to be, while its unit or the part that it names is unknown.
+pub fn Fleet.delivered_in_any_order(self, edit rng: random.Rng) -> State {
+  var state = State(), accepted = Set<Text>(), messages = copy @sent
+  while not messages.all(message => accepted.has(message.line)) {
+    rng.shuffle(edit messages)
+    for message in messages {
+      expected: Text = match message.needs.find_where(at => not accepted.has(@sent[at].line)) {
+        none => "OK\n"
+        some(0) => Rejection.no_unit.reply()
+        some(_) => Rejection.no_part.reply()
+      }
+
+      expect tell(edit state, message.line) == expected
+      if expected == "OK\n" { accepted.add(message.line) }
+    }
+  }
+
+  state
+}
