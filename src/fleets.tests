@@ -101,12 +101,12 @@ fn Fleet.send(edit self, machine: Size, line: Str, named_part: Size?) {
   }
 }
 
-// Up to 60 machines that each run for a few hours, so that ties are common. Parts from batch B10
+// Up to 200 machines that each run for a few hours, so that ties are common. Parts from batch B10
 // break more often than the others, so that there's sometimes evidence to find.
 pub fn draw(edit rng: random.Rng) -> Fleet {
   var fleet = Fleet()
   market_count = 1 + rng.below(markets.size)
-  for machine in 0..=rng.below(60) {
+  for machine in 0..=rng.below(200) {
     var fitted = copy kinds
     rng.shuffle(edit fitted)
     fitted.truncate(1 + rng.below(kinds.size))

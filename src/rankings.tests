@@ -1,4 +1,5 @@
 import random
+import ./fleets { ModelPart }
 import ./helpers { ask, reply_to, tell }
 import ./parts { Life }
 import ./published { lives }
@@ -109,6 +110,19 @@ test "comparing two batches shows a poor one that a worse one hides" {
   expect reply_to(state, "COMPARE pump DE good good") == Rejection.same.reply()
 }
 
+test "of two batches whose p-values are too small for a float, the faster to fail comes first" {
+  comparisons = each([900, 1_000], [1_000, 900]).map(observed => Comparison {
+    market: "DE",
+    batch: "P1",
+    parts: 1_000,
+    failed: observed,
+    tally: Tally { observed, expected: 50.0, total: 1_900 },
+  })
+
+  expect comparisons.all(comparison => comparison.tally.p_value() == 0.0)
+  expect rank(comparisons).map(finding => finding.comparison.failed) == [1_000, 900]
+}
+
 expect [0.0009, 0.001, 0.0099, 0.01, 0.049, 0.05].map(p => weigh(p, 1))
   == [:strong, :moderate, :moderate, :weak, :weak, :absent]
 
@@ -146,4 +160,157 @@ test "a batch that fails five times as fast is nearly always caught while most o
   var rng = random.new(2)
   trials = List.filled_by(200, _ => evidence_in_trial(edit rng, 5.0))
   expect trials.count(trial => trial[0] is :weak | :moderate | :strong) >= 180
+}
+
+// ## Every printed row, against a model that works from README.md and the parts' own stopwatches
+
+data ModelRow {
+  market: Text,
+  batch: Text,
+  parts: Int = 0,
+  failed: Int = 0,
+  observed: Int = 0,
+  expected: F64 = 0.0,
+  total: Int = 0,
+}
+
+// A row for each batch of these parts, which are all of one kind and from one market.
+fn model_rows(parts: [ModelPart]) -> List<ModelRow> {
+  oldest = parts.map(part => part.hours_reported).max() else 0
+  parts.group_by(part => part.batch).map((batch, own) => {
+    failed = own.count(part => part.is_broken)
+    var row = ModelRow { market: own[0].market, batch, parts: own.size, failed }
+    for age in 0..=oldest {
+      at_risk = parts.filter(part => part.hours_reported >= age)
+      ours = at_risk.count(part => part.batch == batch)
+      if ours == 0 or ours == at_risk.size { continue }
+      failures = at_risk.filter(part => part.is_broken and part.hours_run == age)
+      row.observed += failures.count(part => part.batch == batch)
+      row.expected += F64(failures.size * ours) / F64(at_risk.size)
+      row.total += failures.size
+    }
+
+    row
+  })
+}
+
+fn model_rows_in_every_market(parts: [ModelPart]) -> List<ModelRow> {
+  rows = parts.group_by(part => part.market).values().flat_map(model_rows)
+  spread = rows.group_by(row => row.batch).values().filter(same => same.size > 1)
+  rows + spread.map(same => ModelRow {
+    market: "*",
+    batch: same[0].batch,
+    parts: same.sum(row => row.parts),
+    failed: same.sum(row => row.failed),
+    observed: same.sum(row => row.observed),
+    expected: same.sum(row => row.expected),
+    total: same.sum(row => row.total),
+  })
+}
+
+// Deals out the failures one at a time, and keeps the chance of each count.
+fn ModelRow.p_value(self) -> F64 {
+  share = @expected / F64(@total)
+  var exactly: List<F64> = [1.0]
+  for dealt in 1..=@total {
+    (missed, hit) = ((copy exactly) + [0.0], [0.0] + exactly)
+    exactly = List.filled_by(dealt + 1, i => missed[i] * (1.0 - share) + hit[i] * share)
+  }
+
+  exactly[@observed..].sum()
+}
+
+// The model adds its floats in another order, so a value that's within this much of a rounding
+// point or a threshold may land on either side.
+const float_error = 1e-9
+
+fn rounds_to(value: F64, places: Int, printed: Str) -> Bool {
+  [-float_error, float_error].any(error => max(value + error, 0.0).to_fixed(places) == printed)
+}
+
+table model_evidence(in_thousands: Int) -> Str {
+  0       => "strong"
+  1..=9   => "moderate"
+  10..=49 => "weak"
+  else    => "none"
+}
+
+fn ModelRow.expect_printed_as(self, line: Str, tests: Size) {
+  [_, _, parts, failed, observed, expected, ratio, p, evidence] =
+    line.words().list() else panic("a row has nine cells")
+  expect "{parts} {failed} {observed}" == "{@parts} {@failed} {@observed}"
+  expect rounds_to(@expected, 2, expected)
+  if @total == 0 {
+    expect "{ratio} {p} {evidence}" == "- - untested"
+    return
+  }
+
+  others_rate = F64(@total - @observed) / (F64(@total) - @expected)
+  if @observed == @total {
+    expect ratio == "inf"
+  } else {
+    expect rounds_to(F64(@observed) / @expected / others_rate, 2, ratio)
+  }
+
+  chance = @p_value()
+  expect if p == "<0.000001" { chance < 1e-6 } else { chance >= 1e-6 and rounds_to(chance, 6, p) }
+  expect [-float_error, float_error].any(error => {
+    corrected = chance * F64(tests) * 1_000.0 + error
+    evidence == model_evidence(corrected.to_int_clamped(0, 1_000))
+  })
+}
+
+// The answer has to have just these rows, with the strongest evidence first.
+fn expect_ranking(state: State, query: Str, rows: [ModelRow]) {
+  if rows.is_empty() {
+    expect reply_to(state, query) == Rejection.no_data.reply()
+    return
+  }
+
+  var left = copy rows, last_p_value = 0.0
+  for line in ask(state, query) {
+    at = left.find_where(row => line.starts_with("{row.market} {row.batch} "))
+      else panic("{query} shouldn't have the row {line}")
+    row = left.remove(at)
+    row.expect_printed_as(line, rows.count(each => each.total > 0))
+
+    p_value = if row.total == 0 { F64.infinity() } else { row.p_value() }
+    expect p_value >= last_p_value * (1.0 - float_error)
+    last_p_value = p_value
+  }
+
+  expect left == []
+}
+
+test "RANK and COMPARE print what the model works out for a drawn fleet" (seed: u64) {
+  var rng = random.new(seed)
+  fleet = fleets.draw(edit rng)
+  state = fleet.delivered_in_any_order(edit rng)
+  for kind in fleets.kinds {
+    of_kind = fleet.parts.filter(part => part.kind == kind)
+    expect_ranking(state, "RANK {kind}", model_rows_in_every_market(of_kind))
+    for market in fleets.markets {
+      parts = of_kind.filter(part => part.market == market)
+      expect_ranking(state, "RANK {kind} {market}", model_rows(parts))
+      for first in fleets.batches {
+        for second in fleets.batches.filter(batch => batch != first) {
+          pair = model_rows(parts.filter(part => part.batch == first or part.batch == second))
+          query: Text = "COMPARE {kind} {market} {first} {second}"
+          expect_ranking(state, query, if pair.size == 2 { pair } else { [] })
+        }
+      }
+    }
+  }
+}
+
+test "the drawn fleets have every level of evidence, and batches in several markets" {
+  var words = Set<Text>()
+  for seed in 0..30 {
+    var rng = random.new(u64(seed))
+    for line in reply_to(fleets.draw(edit rng).delivered_in_order(), "RANK pump").lines() {
+      for word in line.words() { words.add(word) }
+    }
+  }
+
+  expect Evidence.all.all(evidence => words.has(evidence.word)) and words.has("*")
 }
