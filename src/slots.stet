@@ -18,6 +18,10 @@ pub type Slot { pub readonly kind: Name, pub readonly parts: List<Part> }
   claim every i in 1..@parts.size {
     @parts[i - 1].status is :failed(end) | :removed(end) and end <= @parts[i].fitted_at
   }
+  // A part is only ever taken out for a replacement, at the hour when that's fitted.
+  claim every i, part in @parts {
+    if part.status is :removed(at) { i + 1 < @parts.size and @parts[i + 1].fitted_at == at }
+  }
 
 pub Slot is store.Row
 

@@ -27,6 +27,12 @@ pub type Unit {
 }
   // No part is credited with running past the unit's last report.
   claim every slot in @slots { slot.is_within(@meter) }
+  claim 1 <= @slots.size <= max_slots
+  // A kind has just one slot, so a report or a query that finds it has found all of its parts.
+  // allow(slow-guard): there are at most 32 slots.
+  claim every i, slot in @slots {
+    every j in 0..i { @slots[j].kind != slot.kind }
+  }
 
 pub Unit is store.Row
 
