@@ -35,10 +35,18 @@ pub fn Part.life(self, meter: Hours) -> Life {
   Life { hours: @status.observed_until(meter) - @fitted_at, has_failed: @status is :failed(_) }
 }
 
+// A part can't fail before it's fitted, after it's taken out, or at two different times.
+pub spec fn Part.could_have_failed_at(self, at: Int) -> Bool {
+  @fitted_at <= at
+    and (if @status is :removed(removed_at) { at <= removed_at })
+    and (if @status is :failed(failed_at) { at == failed_at })
+}
+
 // The report of a failure may come after the report of the part's removal.
 pub fn Part.record_failure(edit self, at: Hours) {
   claim if succeeds { self == Part { ..old self, status: :failed(at) } } else { self == old self }
-  claim if old @status is :running { succeeds == (@fitted_at <= at) }
+  claim succeeds == (old self).could_have_failed_at(at)
+  claim if fails { fails Rejection.conflict }
 
   is_possible = match @status {
     :running => true

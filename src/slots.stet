@@ -34,6 +34,8 @@ pub fn Slot.is_within(self, meter: Hours) -> Bool {
   @parts.all(part => part.fitted_at <= meter and part.status.observed_until(meter) <= meter)
 }
 
+pub spec fn Slot.part(self, number: Int) -> Part? { @parts.get(number - 1) }
+
 pub fn Slot.record_failure(edit self, number: PartNumber, at: Hours) {
   // A failure is charged to the part that was named, and to no other.
   claim @parts.size == old @parts.size

@@ -3,7 +3,7 @@
 must not panic
 
 import server/store
-import ./parts { Life }
+import ./parts { Life, Part }
 import ./rejection { Rejection }
 import ./slots { PartNumber, Slot }
 import ./values { Hours, Name }
@@ -37,6 +37,22 @@ pub type Unit {
 pub Unit is store.Row
 
 pub fn Unit.new(market: Name, originals: [Original]) -> Unit {
+  claim succeeds
+    == (1 <= originals.size <= 32 and originals.all_distinct(original => original.kind))
+
+  // It has just the parts that were listed, and none of them has run yet.
+  claim if succeeds {
+    result.market == market and result.meter == 0 and result.slots.size == originals.size
+  }
+
+  claim if succeeds {
+    every original in originals {
+      any slot in result.slots {
+        slot.kind == original.kind and slot.parts == [Part { batch: original.batch, fitted_at: 0 }]
+      }
+    }
+  }
+
   kinds = Set.of(originals.map(original => original.kind))
   if kinds.size != originals.size or not (1 <= kinds.size <= max_slots) { fail Rejection.bad_parts }
   by_kind = originals.sorted_by(original => original.kind[..])
@@ -52,14 +68,68 @@ fn Unit.originals(self) -> List<Original> {
   @slots.map(slot => Original { kind: slot.kind, batch: slot.parts[0].batch })
 }
 
+// Whether the unit's record says what this report says.
+pub spec fn Unit.shows(self, at: Int, event: Event) -> Bool {
+  at <= @meter and match event {
+    :reading => true
+    :failure(kind, number) => any slot in @slots {
+      slot.kind == kind
+        and slot.part(number) is some(part)
+        and part.status is :failed(end)
+        and end == at
+    }
+    :replacement(kind, number, batch) => any slot in @slots {
+      slot.kind == kind
+        and slot.part(number + 1) is some(part)
+        and part.batch == batch
+        and part.fitted_at == at
+    }
+  }
+}
+
+// Whether the unit is known to have had the part that this event names, if it names one.
+pub spec fn Unit.knows_part_in(self, event: Event) -> Bool {
+  match event {
+    :reading => true
+    :failure(kind, number) | :replacement(kind, number, _) => any slot in @slots {
+      slot.kind == kind and number <= slot.parts.size
+    }
+  }
+}
+
 pub fn Unit.record(edit self, at: Hours, event: Event) {
+  // An accepted report is carried out.
+  claim if succeeds { @shows(at, event) }
+
+  // It only touches the slot of the kind that it names.
+  claim @market == old @market
+  claim @slots.size == old @slots.size
+  claim every i, slot in @slots {
+    is_named = event is :failure(kind, _) | :replacement(kind, _, _) and kind == slot.kind
+    slot.kind == (old @slots)[i].kind and (is_named or slot == (old @slots)[i])
+  }
+
+  // A report is accepted just if it names a known part, and could be true of it.
+  claim (fails Rejection.no_part) == not (old self).knows_part_in(event)
+  claim if event is :failure(kind, number) {
+    succeeds == any slot in old @slots {
+      slot.kind == kind and slot.part(number) is some(part) and part.could_have_failed_at(at)
+    }
+  }
+
+  claim if event is :replacement(kind, number, _) {
+    succeeds
+      == ((old self).shows(at, event) or any slot in old @slots {
+        slot.kind == kind and number == slot.parts.size and number < 100 and slot.is_within(at)
+      })
+  }
+
   // The meter only moves to a reading that was reported, and a late report doesn't turn it back.
   claim if succeeds { @meter == max(old @meter, at) } else { self == old self }
 
   // A plain reading is always accepted, and never fails or replaces a part.
   claim if event is :reading { succeeds and @slots == old @slots }
 
-  claim @slots.size == old @slots.size
   claim every i, slot in @slots {
     every j, part in slot.parts {
       earlier = (old @slots)[i].parts.get(j)
