@@ -3,6 +3,7 @@ import server/rules
 import ./protocol { Report }
 import ./rejection { Rejection }
 import ./state { database, State }
+import ./values { Name }
 
 // Returns the replies, once the reports are on disk. If this fails, they may or may not be saved.
 pub fn save(reports: [Report]) -> Text {
@@ -14,8 +15,23 @@ pub fn save(reports: [Report]) -> Text {
   }
 }
 
-// A rejected report leaves the state alone, so there's nothing to roll back.
+// Whether the stored data says what this report says.
+spec fn is_stored(state: State, report: Report) -> Bool {
+  match report {
+    :register(serial, unit) => state.row(serial) is some(known) and known.has_same_origin(unit)
+    :record(serial, at, event) => state.row(serial) is some(unit) and unit.shows(at, event)
+  }
+}
+
 pub fn answer(edit state: State, report: Report) -> Text {
+  // A rejected report leaves the state alone, so there's nothing to roll back.
+  claim if result == "OK\n" { is_stored(state, report) } else { identical(state, old state) }
+
+  // A report that's sent again is accepted, and changes no unit.
+  claim if is_stored(old state, report) {
+    result == "OK\n" and every serial: Name { state.row(serial) == (old state).row(serial) }
+  }
+
   apply(edit state, report) catch rejection { return rejection.reply() }
   "OK\n"
 }

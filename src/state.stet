@@ -56,8 +56,14 @@ pub fn State.new() -> State { State {} }
 
 pub fn State.unit(self, serial: Name) -> Unit { @units.get(serial) else fail Rejection.no_unit }
 
+pub spec fn State.row(self, serial: Name) -> Unit? { @units.row(serial) }
+
 // Registering a unit again keeps all that has been reported about it since.
 pub fn State.register(edit self, serial: Name, unit: Unit) {
+  // A new serial number is always accepted, and gets just this unit.
+  claim if (old @units).row(serial) is none { succeeds and @units.row(serial) == unit }
+  claim if (old @units).row(serial) is some(known) { succeeds == known.has_same_origin(unit) }
+
   claim if fails or (old @units).row(serial) is not none { identical(self, old self) }
   claim @units.differs_only_at(old @units, serial)
 
@@ -66,6 +72,14 @@ pub fn State.register(edit self, serial: Name, unit: Unit) {
 }
 
 pub fn State.record(edit self, serial: Name, at: Hours, event: Event) {
+  // The report is accepted just if its unit accepts it, and what's stored is what that comes to.
+  claim match (old @units).row(serial) {
+    none => fails Rejection.no_unit
+    some(unit) => unit.after(at, event) == if succeeds { @units.row(serial) } else { none }
+  }
+
+  claim if succeeds { @units.row(serial) is some(unit) and unit.shows(at, event) }
+
   // A rejected report changes nothing, and no report touches another unit.
   claim if fails { identical(self, old self) }
   claim @units.differs_only_at(old @units, serial)

@@ -61,6 +61,11 @@ pub fn Unit.new(market: Name, originals: [Original]) -> Unit {
 
 // Whether both units went to the same market with the same parts.
 pub fn Unit.has_same_origin(self, other: Unit) -> Bool {
+  claim result
+    == (@market == other.market and @slots.size == other.slots.size and every i, slot in @slots {
+      slot.kind == other.slots[i].kind and slot.parts[0].batch == other.slots[i].parts[0].batch
+    })
+
   @market == other.market and @originals() == other.originals()
 }
 
@@ -156,6 +161,13 @@ pub fn Unit.record(edit self, at: Hours, event: Event) {
   }
 
   @meter = max(@meter, at)
+}
+
+// The unit after a report, or none if it rejects that. Claims use this, since they can't edit.
+pub fn Unit.after(self, at: Hours, event: Event) -> Unit? {
+  var unit = copy self
+  unit.record(at, event) catch _ { return none }
+  unit
 }
 
 fn Unit.find_slot(self, kind: Name) -> Int {
