@@ -42,6 +42,18 @@ pub spec fn Part.could_have_failed_at(self, at: Int) -> Bool {
     and (if @status is :failed(failed_at) { at == failed_at })
 }
 
+// Whether this is the same part as `earlier`, with nothing forgotten. A removal can only give way
+// to a failure that came before it.
+pub spec fn Part.includes(self, earlier: Part) -> Bool {
+  @batch == earlier.batch
+    and @fitted_at == earlier.fitted_at
+    and (@status == earlier.status or match @status {
+      :running => false
+      :failed(at) => earlier.could_have_failed_at(at)
+      :removed(_) => earlier.status is :running
+    })
+}
+
 // The report of a failure may come after the report of the part's removal.
 pub fn Part.record_failure(edit self, at: Hours) {
   claim if succeeds { self == Part { ..old self, status: :failed(at) } } else { self == old self }

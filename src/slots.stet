@@ -36,6 +36,12 @@ pub fn Slot.is_within(self, meter: Hours) -> Bool {
 
 pub spec fn Slot.part(self, number: Int) -> Part? { @parts.get(number - 1) }
 
+pub spec fn Slot.includes(self, earlier: Slot) -> Bool {
+  @kind == earlier.kind
+    and @parts.size >= earlier.parts.size
+    and every i, part in earlier.parts { @parts[i].includes(part) }
+}
+
 pub fn Slot.record_failure(edit self, number: PartNumber, at: Hours) {
   // A failure is charged to the part that was named, and to no other.
   claim @parts.size == old @parts.size

@@ -2,6 +2,8 @@
 // that goes quiet stays just as its last report left it.
 must not panic
 
+part arrival_order
+
 import server/store
 import ./parts { Life, Part }
 import ./rejection { Rejection }
@@ -102,9 +104,18 @@ pub spec fn Unit.knows_part_in(self, event: Event) -> Bool {
   }
 }
 
+// Whether this is the same unit as `earlier`, with all that was known of that, and maybe more.
+pub spec fn Unit.includes(self, earlier: Unit) -> Bool {
+  @market == earlier.market
+    and @meter >= earlier.meter
+    and @slots.size == earlier.slots.size
+    and every i, slot in earlier.slots { @slots[i].includes(slot) }
+}
+
 pub fn Unit.record(edit self, at: Hours, event: Event) {
-  // An accepted report is carried out.
+  // An accepted report is carried out, and nothing that was known is lost.
   claim if succeeds { @shows(at, event) }
+  claim @includes(old self)
 
   // It only touches the slot of the kind that it names.
   claim @market == old @market
