@@ -1,5 +1,6 @@
 // Carries out gateways' reports.
 import server/rules
+import server/saved_state
 import ./protocol { Report }
 import ./rejection { Rejection }
 import ./state { database, State }
@@ -7,9 +8,12 @@ import ./values { Name }
 
 // Returns the replies, once the reports are on disk. If this fails, they may or may not be saved.
 pub fn save(reports: [Report]) -> Text {
-  database.change(rules.no_caller(), (state, _) => {
-    reports.map(report => answer(edit state, report)).join("")
-  }) catch failure {
+  claim if succeeds { saved_state.Database.change returned _ }
+
+  database.change(
+    rules.no_caller(),
+    (state, _) => answer_all(edit state, reports).join(""),
+  ) catch failure {
     Log.line("can't save reports: {failure}")
     fail Rejection.down
   }
@@ -23,9 +27,33 @@ spec fn is_stored(state: State, report: Report) -> Bool {
   }
 }
 
+fn answer_all(edit state: State, reports: [Report]) -> List<Text> {
+  claim result.size == reports.size
+
+  // No report undoes one that was accepted before it, in this save or an earlier one.
+  claim every i, reply in result {
+    if reply == "OK\n" { is_stored(state, reports[i]) }
+  }
+
+  claim state.includes(old state)
+
+  var replies = List<Text>()
+  for done, report in reports {
+    invariant replies.size == done and state.includes(old state)
+    invariant every i, reply in replies {
+      if reply == "OK\n" { is_stored(state, reports[i]) }
+    }
+
+    replies.push(answer(edit state, report))
+  }
+
+  replies
+}
+
 pub fn answer(edit state: State, report: Report) -> Text {
   // A rejected report leaves the state alone, so there's nothing to roll back.
   claim if result == "OK\n" { is_stored(state, report) } else { identical(state, old state) }
+  claim state.includes(old state)
 
   // A report that's sent again is accepted, and changes no unit.
   claim if is_stored(old state, report) {

@@ -35,11 +35,14 @@ pub State is saved_state.Stored {
       new_unit is some(later) and keeps_history(earlier, later)
     })
 
-    tx.guard_rule("what was reported about a unit is never lost", is_kept)
+    kept_history = tx.keeps_rule("what was reported about a unit is never lost", is_kept)
+    proved require kept_history
   }
 }
 
 fn keeps_history(earlier: Unit, later: Unit) -> Bool {
+  claim if later.includes(earlier) { result }
+
   if not later.has_same_origin(earlier) or later.meter < earlier.meter { return false }
   for slot_index, slot in earlier.slots {
     for index, part in slot.parts {
@@ -57,6 +60,13 @@ pub fn State.new() -> State { State {} }
 pub fn State.unit(self, serial: Name) -> Unit { @units.get(serial) else fail Rejection.no_unit }
 
 pub spec fn State.row(self, serial: Name) -> Unit? { @units.row(serial) }
+
+// Whether every unit of `earlier` is still here, with all that was known of it.
+pub spec fn State.includes(self, earlier: State) -> Bool {
+  every serial: Name {
+    if earlier.row(serial) is some(known) { @row(serial) is some(unit) and unit.includes(known) }
+  }
+}
 
 // Registering a unit again keeps all that has been reported about it since.
 pub fn State.register(edit self, serial: Name, unit: Unit) {

@@ -33,3 +33,11 @@ test "a failure or a replacement can't be dropped or given another time" {
   expect not is_allowed(unit, unit_after("DE", [(60, :reading)]))
   expect not is_allowed(unit, unit_after("DE", [(60, event)]))
 }
+
+test "no part can be moved to another batch" {
+  original = Unit("DE", [Original { kind: "pump", batch: "P2" }])
+  expect not is_allowed(unit_after("DE", []), original)
+
+  replaced = unit_after("DE", [(50, :replacement("pump", 1, "P2"))])
+  expect not is_allowed(replaced, unit_after("DE", [(50, :replacement("pump", 1, "P3"))]))
+}
