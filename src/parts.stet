@@ -21,6 +21,11 @@ pub fn Status.observed_until(self, meter: Hours) -> Hours {
   }
 }
 
+// `life` for claims, which need a value even for a meter that no unit could have.
+pub spec fn Part.life_at(self, meter: Hours) -> Life {
+  if @fitted_at <= meter { @life(meter) } else { Life { hours: 0, has_failed: false } }
+}
+
 // `meter` is the highest reading that the part's unit has reported.
 pub fn Part.life(self, meter: Hours) -> Life {
   require @fitted_at <= meter

@@ -36,6 +36,10 @@ pub fn Slot.is_within(self, meter: Hours) -> Bool {
 
 pub spec fn Slot.part(self, number: Int) -> Part? { @parts.get(number - 1) }
 
+pub spec fn Slot.has_held(self, kind: Name, batch: Name) -> Bool {
+  @kind == kind and any part in @parts { part.batch == batch }
+}
+
 pub spec fn Slot.includes(self, earlier: Slot) -> Bool {
   @kind == earlier.kind
     and @parts.size >= earlier.parts.size

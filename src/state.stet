@@ -1,23 +1,49 @@
 // The stored data, and the rule that every change to it has to follow.
 import server/saved_state
 import server/store
+import ./list_lemmas
 import ./parts { Life }
 import ./rejection { Rejection }
+import ./slots { Slot }
 import ./units { Event, Unit }
 import ./values { Hours, Name }
 
 // One kind of part in one market. Batches are only compared within a group.
 pub data Group { kind: Name, market: Name }
 
-// Finds units by a kind of part, their market and that part's batch.
-data UnitIndexes { batch: store.Index<(Name, Name, Name)> }
+// A kind of part, a unit's market and that part's batch.
+type BatchKey = (Name, Name, Name)
+
+data UnitIndexes { batch: store.Index<BatchKey> }
 
 UnitIndexes is store.Indexes<Name, Unit> {
   fn add_keys(edit self, _serial: Name, unit: Unit) {
-    for slot in unit.slots {
-      for part in slot.parts { @batch.add((slot.kind, unit.market, part.batch)) }
+    // A unit is found under each part that it has ever had, and under nothing else.
+    claim every key: BatchKey {
+      @batch.has(key) == ((old @batch).has(key) or is_key_of(key, unit.market, unit.slots))
+    }
+
+    for done, slot in unit.slots {
+      invariant every key: BatchKey {
+        @batch.has(key)
+          == ((old @batch).has(key) or is_key_of(key, unit.market, unit.slots[..done]))
+      }
+
+      spec earlier = @batch
+      for added, part in slot.parts {
+        invariant every key: BatchKey {
+          is_added = any each in slot.parts[..added] { key == (slot.kind, unit.market, each.batch) }
+          @batch.has(key) == (earlier.has(key) or is_added)
+        }
+
+        @batch.add((slot.kind, unit.market, part.batch))
+      }
     }
   }
+}
+
+spec fn is_key_of(key: BatchKey, market: Name, slots: [Slot]) -> Bool {
+  key.1 == market and any slot in slots { slot.has_held(key.0, key.2) }
 }
 
 // Units are keyed by their serial numbers.
@@ -99,12 +125,50 @@ pub fn State.record(edit self, serial: Name, at: Hours, event: Event) {
   @units.put(serial, unit)
 }
 
+// A life for each part of this kind, market and batch, found by looking at every unit.
+pub spec fn State.lives_of(self, group: Group, batch: Name) -> [Life] {
+  @units.entries().flat_map(entry => group.lives_in(entry.1, batch))
+}
+
+spec fn Group.lives_in(self, unit: Unit, batch: Name) -> [Life] {
+  if unit.market == @market { unit.lives_of(@kind, batch) } else { [] }
+}
+
 pub fn State.lives(self, group: Group, batch: Name) -> List<Life> {
+  // The index finds each of the batch's parts exactly once, and no other part.
+  claim if succeeds { result == @lives_of(group, batch) }
+  claim fails == @lives_of(group, batch).is_empty()
+
+  rows = @units.all_with_key(it => it.batch, (group.kind, group.market, batch))
+  spec entries = @units.entries()
+  spec indexed = rows.rows_left()
+  prove every (serial, unit) in entries {
+    indexed.has(serial) == (group.lives_in(unit, batch).size > 0)
+  } by {
+    units.lives_come_from_parts(unit, group.kind, batch)
+  }
+
+  // The walk goes in order of serial number, and has passed the first `done` units of the table.
+  spec var done = 0
   var lives = List<Life>()
-  for row in @units.all_with_key(it => it.batch, (group.kind, group.market, batch)) {
+  for row in rows {
+    invariant 0 <= done <= entries.size
+    invariant lives == entries[..done].flat_map(entry => group.lives_in(entry.1, batch))
+    invariant every i, entry in entries {
+      _rest.rows_left().has(entry.0) == (i >= done and indexed.has(entry.0))
+    }
+
+    spec next = list_lemmas.position_of(row.key(), entries)
+    prove next >= done
+    prove entries[next].1 == row.value()
+    prove every i in done..next { not indexed.has(entries[i].0) }
+    proof list_lemmas.skip_to(entries, done, next, entry => group.lives_in(entry.1, batch))
+    prove entries[next].1.market == group.market
+    spec done = next + 1
     lives.append(row.read(unit => unit.lives(group.kind, batch)))
   }
 
+  proof list_lemmas.skip(entries, done, entries.size, entry => group.lives_in(entry.1, batch))
   if lives.is_empty() { fail Rejection.no_data }
   lives
 }

@@ -5,6 +5,7 @@ must not panic
 part arrival_order
 
 import server/store
+import ./list_lemmas
 import ./parts { Life, Part }
 import ./rejection { Rejection }
 import ./slots { PartNumber, Slot }
@@ -185,8 +186,29 @@ fn Unit.find_slot(self, kind: Name) -> Int {
   @slots.find_where(slot => slot.kind == kind) else fail Rejection.no_part
 }
 
+// A life for each part of this kind and batch, from whichever slot.
+pub spec fn Unit.lives_of(self, kind: Name, batch: Name) -> [Life] {
+  @slots.flat_map(slot => @lives_in(slot, kind, batch))
+}
+
+spec fn Unit.lives_in(self, slot: Slot, kind: Name, batch: Name) -> [Life] {
+  if slot.kind != kind { return [] }
+  slot.parts.filter(part => part.batch == batch).map(part => part.life_at(@meter))
+}
+
 // The lives of the parts of this kind and batch that the unit has had.
 pub fn Unit.lives(self, kind: Name, batch: Name) -> List<Life> {
+  claim result == @lives_of(kind, batch)
+
   slot = @slots.first_where(each => each.kind == kind) else return []
+  spec at = @slots.find_where(each => each.kind == kind) else 0
+  proof list_lemmas.skip_to(@slots, 0, at, each => @lives_in(each, kind, batch))
+  proof list_lemmas.skip(@slots, at + 1, @slots.size, each => @lives_in(each, kind, batch))
+  prove @lives_of(kind, batch) == @lives_in(slot, kind, batch)
   slot.parts.filter(part => part.batch == batch).map(part => part.life(@meter))
+}
+
+pub proof fn lives_come_from_parts(unit: Unit, kind: Name, batch: Name) {
+  claim (unit.lives_of(kind, batch).size > 0)
+    == any slot in unit.slots { slot.has_held(kind, batch) }
 }
