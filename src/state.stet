@@ -1,4 +1,6 @@
 // The stored data, and the rule that every change to it has to follow.
+part listings
+
 import server/saved_state
 import server/store
 import ./list_lemmas
@@ -10,6 +12,8 @@ import ./values { Hours, Name }
 
 // One kind of part in one market. Batches are only compared within a group.
 pub data Group { kind: Name, market: Name }
+
+pub Group is Ordered
 
 // A kind of part, a unit's market and that part's batch.
 type BatchKey = (Name, Name, Name)
@@ -171,26 +175,4 @@ pub fn State.lives(self, group: Group, batch: Name) -> List<Life> {
   proof list_lemmas.skip(entries, done, entries.size, entry => group.lives_in(entry.1, batch))
   if lives.is_empty() { fail Rejection.no_data }
   lives
-}
-
-// In order of name. This jumps from one batch to the next, without visiting the units between.
-pub fn State.batches(self, group: Group) -> List<Name> {
-  var batches = List<Name>(), last: (Name, Name, Name)? = none
-  loop {
-    var rest = @units.all_by(it => it.batch).under((group.kind, group.market)).after(last)
-    key = rest.next()?.walk_key() else return batches
-    batches.push(key.2)
-    last = key
-  }
-}
-
-// In order of kind, and then of market.
-pub fn State.groups(self) -> List<Group> {
-  var groups = List<Group>(), last: (Name, Name)? = none
-  loop {
-    var rest = @units.all_by(it => it.batch).after(last)
-    (kind, market, _) = rest.next()?.walk_key() else return groups
-    groups.push(Group { kind, market })
-    last = (kind, market)
-  }
 }

@@ -41,3 +41,18 @@ test "no part can be moved to another batch" {
   replaced = unit_after("DE", [(50, :replacement("pump", 1, "P2"))])
   expect not is_allowed(replaced, unit_after("DE", [(50, :replacement("pump", 1, "P3"))]))
 }
+
+test "batches and groups are listed in order, even if one name begins with another" {
+  names: List<Name> = ["B", "B-", "B.", "B/", "B0", "BB", "B_", "b"]
+  var state = State()
+  for i, market in reverse names {
+    for j, batch in names {
+      state.register(Name.of("W{i}-{j}") else panic("it's a name"), Unit(market, [
+        Original { kind: "pump", batch },
+      ]))
+    }
+  }
+
+  expect state.groups() == names.map(market => Group { kind: "pump", market })
+  for group in state.groups() { expect state.batches(group) == names }
+}
