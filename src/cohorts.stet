@@ -40,11 +40,44 @@ pub data Loss { age: Hours, at_risk: Size, failed: Size }
 
 // In order of age.
 pub fn Cohort.losses(self) -> List<Loss> {
+  // Each age at which a part failed comes just once, with its exact counts.
+  claim every life in @lives {
+    if life.has_failed {
+      any loss in result { loss.age == life.hours }
+    }
+  }
+
+  claim every i in 1..result.size { result[i - 1].age < result[i].age }
+  claim every loss in result {
+    loss.at_risk == @lives.count(life => life.hours >= loss.age)
+      and loss.failed == @lives.count(life => life.has_failed and life.hours == loss.age)
+      and loss.failed > 0
+  }
+
+  @failure_ages().map(age => @loss_at(age))
+}
+
+fn Cohort.failure_ages(self) -> List<Hours> {
+  claim every life in @lives {
+    if life.has_failed { result.has(life.hours) }
+  }
+
+  claim every age in result {
+    any life in @lives { life.has_failed and life.hours == age }
+  }
+
+  claim every i in 1..result.size { result[i - 1] < result[i] }
+
   var ages = @failures.map(life => life.hours)
+  prove @failures.is_sorted_by(life => life.hours)
+  prove ages.is_sorted()
   ages.dedup()
-  ages.map(age => Loss {
-    age,
-    at_risk: @at_risk(age),
-    failed: @failed_by(age) - @failed_by(age - 1),
-  })
+  ages
+}
+
+fn Cohort.loss_at(self, age: Hours) -> Loss {
+  claim result.age == age and result.at_risk == @lives.count(life => life.hours >= age)
+  claim result.failed == @lives.count(life => life.has_failed and life.hours == age)
+
+  Loss { age, at_risk: @at_risk(age), failed: @failed_by(age) - @failed_by(age - 1) }
 }

@@ -12,26 +12,109 @@ pub data Tally { observed: Int = 0, expected: F64 = 0.0, total: Int = 0 }
 // The failures to expect of one part that's at risk up to and including this age.
 data Hazard { age: Hours, cumulative: F64 }
 
-// Returns a tally for each batch, against all of the others together.
-pub fn compare(batches: [List<Life>]) -> List<Tally> {
-  // Past this age there's just one batch left, and nothing to compare it with.
-  horizon = batches.filter_map(oldest_age).sorted().reversed().get(1)
-    else return List.filled(batches.size, Tally {})
+spec fn reaches(lives: [Life], age: Int) -> Bool { lives.any(life => life.hours >= age) }
 
-  everyone = Cohort(batches.flatten())
-  hazards = hazards_of(everyone)
-  batches.map(lives => {
-    last_age = min(oldest_age(lives) else return Tally {}, horizon)
-    Tally {
-      observed: lives.count(life => life.has_failed and life.hours <= last_age),
-      // Adding up by part, and not by age, keeps the work small however many batches there are.
-      expected: lives.sum(life => hazard_at(hazards, min(life.hours, last_age))),
-      total: everyone.failed_by(last_age),
-    }
-  })
+// Whether `own`, which is one of the batches, and at least one other have parts at risk at this
+// age.
+spec fn is_shared(age: Int, own: [Life], batches: [List<Life>]) -> Bool {
+  reaches(own, age) and batches.count(lives => reaches(lives, age)) >= 2
 }
 
-fn oldest_age(lives: List<Life>) -> Hours? { lives.map(life => life.hours).max() }
+// Whether a tally counts the failures at just the ages that `own` shares with another batch.
+pub spec fn Tally.has_counts_of(self, own: [Life], batches: [List<Life>]) -> Bool {
+  @observed == own.count(life => life.has_failed and is_shared(life.hours, own, batches))
+    and @total == batches
+      .flat_map(lives => lives)
+      .count(life => life.has_failed and is_shared(life.hours, own, batches))
+}
+
+// Returns a tally for each batch, against all of the others together.
+pub fn compare(batches: [List<Life>]) -> List<Tally> {
+  claim result.size == batches.size
+  claim every i, tally in result { tally.has_counts_of(batches[i], batches) }
+
+  horizon = last_shared_age(batches) else return List.filled(batches.size, Tally {})
+  everyone = Cohort(batches.flatten())
+  hazards = hazards_of(everyone)
+  prove every own in batches {
+    every age: Hours {
+      is_shared(age, own, batches) == (reaches(own, age) and age <= horizon)
+    }
+  }
+
+  batches.map(lives => tally_of(lives, everyone, hazards, horizon))
+}
+
+fn tally_of(lives: List<Life>, everyone: Cohort, hazards: [Hazard], horizon: Hours) -> Tally {
+  claim result.observed
+    == lives.count(life => life.has_failed and reaches(lives, life.hours) and life.hours <= horizon)
+  claim result.total == everyone.lives.count(
+    life => life.has_failed and reaches(lives, life.hours) and life.hours <= horizon
+  )
+
+  last_age = min(oldest_age(lives) else return Tally {}, horizon)
+  Tally {
+    observed: lives.count(life => life.has_failed and life.hours <= last_age),
+    // Adding up by part, and not by age, keeps the work small however many batches there are.
+    expected: lives.sum(life => hazard_at(hazards, min(life.hours, last_age))),
+    total: everyone.failed_by(last_age),
+  }
+}
+
+// Past this age there's just one batch left, and nothing to compare it with.
+fn last_shared_age(batches: [List<Life>]) -> Hours? {
+  claim every age: Hours {
+    (result is some(last) and age <= last) == (batches.count(lives => reaches(lives, age)) >= 2)
+  }
+
+  ages = batches.filter_map(oldest_age)
+  prove every age: Hours {
+    ages.count(oldest => oldest >= age) == batches.count(lives => reaches(lives, age))
+  }
+
+  second_highest(ages)
+}
+
+fn second_highest(ages: [Hours]) -> Hours? {
+  claim every age: Hours {
+    (result is some(second) and age <= second) == (ages.count(each => each >= age) >= 2)
+  }
+
+  sorted = ages.sorted()
+  prove every age: Hours {
+    ages.count(each => each >= age) == sorted.count(each => each >= age)
+  }
+
+  prove every age: Hours {
+    (sorted.size >= 2 and age <= sorted[sorted.size - 2])
+      == (sorted.count(each => each >= age) >= 2)
+  } by {
+    last_two(sorted, age)
+  }
+
+  sorted.get(sorted.size - 2)
+}
+
+proof fn last_two(sorted: [Hours], age: Hours) {
+  require sorted.is_sorted()
+  claim (sorted.size >= 2 and age <= sorted[sorted.size - 2])
+    == (sorted.count(each => each >= age) >= 2)
+
+  if sorted.size >= 2 {
+    prove sorted.count(each => each >= age)
+      == sorted[..sorted.size - 2].count(each => each >= age)
+        + Int(sorted[sorted.size - 2] >= age)
+        + Int(sorted[sorted.size - 1] >= age)
+  }
+}
+
+fn oldest_age(lives: List<Life>) -> Hours? {
+  claim every age: Hours {
+    (result is some(oldest) and age <= oldest) == reaches(lives, age)
+  }
+
+  lives.map(life => life.hours).max()
+}
 
 fn hazards_of(cohort: Cohort) -> List<Hazard> {
   var hazards = List<Hazard>(), cumulative = 0.0
