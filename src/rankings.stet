@@ -18,12 +18,41 @@ pub table Evidence | word: Str {
 
 pub data Finding { comparison: Comparison, evidence: Evidence }
 
+// Whether this has the counts of one of these batches against the others, from just one group.
+pub spec fn Comparison.is_fair(self, state: State, group: Group, batches: [Name]) -> Bool {
+  own = state.lives_of(group, @batch)
+  @market == group.market
+    and batches.has(@batch)
+    and @parts == own.size
+    and @parts > 0
+    and @failed == own.count(life => life.has_failed)
+    and @tally.has_counts_of(own, batches.map(batch => state.lives_of(group, batch)))
+}
+
+// Whether there's a fair row for each of these batches, and no other row.
+pub spec fn is_ranking(findings: [Finding], state: State, group: Group, batches: [Name]) -> Bool {
+  batches.all_distinct(batch => batch)
+    and findings.size == batches.size
+    and (every batch in batches {
+      any finding in findings { finding.comparison.batch == batch }
+    })
+    and every finding in findings { finding.comparison.is_fair(state, group, batches) }
+}
+
 pub fn in_market(state: State, group: Group) -> List<Finding> {
+  claim if succeeds { is_ranking(result, state, group, state.batches(group)) }
+
   rank(compare(state, group, state.batches(group)))
 }
 
 // Leaves out the market's other batches, since one that's very bad can hide another that's poor.
 pub fn head_to_head(state: State, group: Group, first: Name, second: Name) -> List<Finding> {
+  claim if succeeds { is_ranking(result, state, group, [first, second]) }
+  claim succeeds
+    == (first != second
+      and not state.lives_of(group, first).is_empty()
+      and not state.lives_of(group, second).is_empty())
+
   if first == second { fail Rejection.same }
   rank(compare(state, group, [first, second]))
 }
@@ -53,7 +82,15 @@ fn combine(batch: Name, markets: [Comparison]) -> Comparison {
 
 // Every comparison is made here, and of just one group's parts.
 fn compare(state: State, group: Group, batches: [Name]) -> List<Comparison> {
+  claim succeeds == every batch in batches { not state.lives_of(group, batch).is_empty() }
+  claim if succeeds {
+    result.size == batches.size and every i, comparison in result {
+      comparison.batch == batches[i] and comparison.is_fair(state, group, batches)
+    }
+  }
+
   lives = batches.map(batch => state.lives(group, batch))
+  prove lives == batches.map(batch => state.lives_of(group, batch))
   tallies = log_rank.compare(lives)
   List.filled_by(batches.size, i => Comparison {
     market: group.market,
@@ -66,6 +103,11 @@ fn compare(state: State, group: Group, batches: [Name]) -> List<Comparison> {
 
 // The strongest evidence comes first, and batches that couldn't be tested come last.
 fn rank(take comparisons: List<Comparison>) -> List<Finding> {
+  claim fails == (old comparisons).is_empty()
+  claim if succeeds {
+    is_permutation(result.map(finding => finding.comparison), old comparisons)
+  }
+
   if comparisons.is_empty() { fail Rejection.no_data }
   tests = comparisons.count(comparison => comparison.tally.is_tested())
   comparisons.sort_by(comparison => sort_key(comparison.tally))
