@@ -60,14 +60,96 @@ pub fn head_to_head(state: State, group: Group, first: Name, second: Name) -> Li
 // A bad batch that was spread thinly may not stand out in any one market, so each batch that went
 // to several also has its evidence added up.
 pub fn in_every_market(state: State, kind: Name) -> List<Finding> {
-  groups = state.groups().filter(group => group.kind == kind)
-  var comparisons = groups.flat_map(group => compare(state, group, state.batches(group)))
-  by_batch = comparisons.group_by(comparison => comparison.batch)
-  for batch, markets in by_batch {
-    if markets.size > 1 { comparisons.push(combine(batch, markets)) }
+  // The rows are those of the separate markets, and sums of those.
+  claim if succeeds and compare_in_each_market(state, kind) returns separate {
+    (every comparison in separate {
+      any finding in result { identical(finding.comparison, comparison) }
+    })
+      and every finding in result {
+        finding.comparison.is_sum_of(separate)
+          or any comparison in separate { identical(finding.comparison, comparison) }
+      }
   }
 
-  rank(comparisons)
+  separate = compare_in_each_market(state, kind)
+  rank(separate + combine_by_batch(separate))
+}
+
+fn compare_in_each_market(state: State, kind: Name) -> List<Comparison> {
+  claim if succeeds {
+    every comparison in result { comparison.is_fair_in_its_market(state, kind) }
+  }
+
+  claim if succeeds {
+    result.all_distinct(comparison => (comparison.market, comparison.batch))
+  }
+
+  claim if succeeds {
+    every group: Group {
+      every batch: Name {
+        if group.kind == kind and not state.lives_of(group, batch).is_empty() {
+          has_row(result, group, batch)
+        }
+      }
+    }
+  }
+
+  groups = state.groups()
+  var comparisons = List<Comparison>()
+  for done, group in groups {
+    invariant every comparison in comparisons { comparison.is_fair_in_its_market(state, kind) }
+    invariant every comparison in comparisons {
+      any passed in groups[..done] { passed.kind == kind and comparison.market == passed.market }
+    }
+
+    invariant comparisons.all_distinct(comparison => (comparison.market, comparison.batch))
+    invariant every passed in groups[..done] {
+      every batch: Name {
+        if passed.kind == kind and not state.lives_of(passed, batch).is_empty() {
+          has_row(comparisons, passed, batch)
+        }
+      }
+    }
+
+    if group.kind == kind {
+      comparisons.append(compare(state, group, state.batches(group)))
+    }
+  }
+
+  comparisons
+}
+
+spec fn Comparison.is_fair_in_its_market(self, state: State, kind: Name) -> Bool {
+  @market is some(market)
+    and @is_fair(state, Group { kind, market }, state.batches(Group { kind, market }))
+}
+
+spec fn has_row(comparisons: [Comparison], group: Group, batch: Name) -> Bool {
+  any comparison in comparisons {
+    comparison.market == group.market and comparison.batch == batch
+  }
+}
+
+fn combine_by_batch(separate: [Comparison]) -> List<Comparison> {
+  claim every comparison in result { comparison.is_sum_of(separate) }
+
+  var combined = List<Comparison>()
+  for batch, markets in separate.group_by(comparison => comparison.batch) {
+    if markets.size > 1 { combined.push(combine(batch, markets)) }
+  }
+
+  combined
+}
+
+// Whether this adds up the counts of its batch's rows in several markets.
+spec fn Comparison.is_sum_of(self, separate: [Comparison]) -> Bool {
+  markets = separate.filter(each => each.batch == @batch)
+  @market is none
+    and markets.size > 1
+    and @parts == markets.sum(each => each.parts)
+    and @failed == markets.sum(each => each.failed)
+    and @tally.observed == markets.sum(each => each.tally.observed)
+    and @tally.total == markets.sum(each => each.tally.total)
 }
 
 fn combine(batch: Name, markets: [Comparison]) -> Comparison {
@@ -87,6 +169,14 @@ fn compare(state: State, group: Group, batches: [Name]) -> List<Comparison> {
     result.size == batches.size and every i, comparison in result {
       comparison.batch == batches[i] and comparison.is_fair(state, group, batches)
     }
+  }
+
+  // The expected failures too, and so the p-values, are worked out from nothing but those parts.
+  claim if succeeds {
+    identical(
+      result.map(comparison => comparison.tally),
+      log_rank.compare(batches.map(batch => state.lives_of(group, batch))),
+    )
   }
 
   lives = batches.map(batch => state.lives(group, batch))
