@@ -5,9 +5,9 @@ import ./curves { Curve, Point }
 import ./protocol { Query }
 import ./rankings { Comparison, Finding }
 import ./rejection { Rejection }
-import ./state { database, State }
+import ./state { database, Group, State }
 import ./units { Unit }
-import ./values { Hours }
+import ./values { Hours, Name }
 
 // A query may hold every life of a market in memory, so only a few run at once.
 const max_running = 4
@@ -30,7 +30,7 @@ pub fn answer(state: State, query: Query) -> Text {
 fn run(state: State, query: Query) -> Text {
   match query {
     :show(serial) => unit_table(state.unit(serial))
-    :curve(group, batch, ages) => curve_table(Curve(state.lives(group, batch)), ages)
+    :curve(group, batch, ages) => curve_table(curve_points(state, group, batch, ages))
     :rank_market(group) => ranking_table(rankings.in_market(state, group))
     :rank_kind(kind) => ranking_table(rankings.in_every_market(state, kind))
     :compare(group, first, second) =>
@@ -62,10 +62,27 @@ fn unit_table(unit: Unit) -> Text {
   format_table("market kind number batch hours last_seen", rows)
 }
 
-fn curve_table(curve: Curve, chosen_ages: [Hours]) -> Text {
+fn curve_points(state: State, group: Group, batch: Name, chosen_ages: [Hours]) -> List<Point> {
+  spec lives = state.lives_of(group, batch)
+  claim fails == lives.is_empty()
+  claim if succeeds and not chosen_ages.is_empty() { result.map(point => point.age) == chosen_ages }
+
+  // Each point counts the stored parts of this kind, market and batch, and no others.
+  claim if succeeds {
+    every point in result {
+      point.at_risk == lives.count(life => life.hours >= point.age)
+        and point.failed == lives.count(life => life.has_failed and life.hours <= point.age)
+        and (point.survival is not none) == (point.at_risk > 0)
+    }
+  }
+
+  curve = Curve(state.lives(group, batch))
   ages = if chosen_ages.is_empty() { curve.corners() } else { copy chosen_ages }
-  rows = ages.map(age => format_point(curve.at(age)))
-  format_table("hours at_risk failed survival low high", rows)
+  ages.map(age => curve.at(age))
+}
+
+fn curve_table(points: [Point]) -> Text {
+  format_table("hours at_risk failed survival low high", points.map(format_point))
 }
 
 fn format_point(point: Point) -> Text {
