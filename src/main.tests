@@ -63,6 +63,36 @@ test "a gateway can't read, and an engineer can't report" {
   })
 }
 
+// A gateway has to learn nothing from a refusal, not even whether a batch has any parts.
+test "every query from a gateway gets the same refusal, whatever is stored" {
+  with_server(() => {
+    if each(false, true) {
+      reports = "UNIT W1 DE pump=P1\nUNIT W2 DE pump=P2\nFAIL W1 5 pump 1\n"
+      expect send("gateway", reports) == "OK\nOK\nOK\n"
+    }
+
+    for query in [
+      "SHOW W1",
+      "CURVE pump DE P1",
+      "RANK pump DE",
+      "RANK pump",
+      "COMPARE pump DE P1 P2",
+      "MARKETS",
+    ] {
+      expect send("gateway", "{query}\n") == Rejection.denied.reply()
+    }
+  })
+}
+
+test "a token that's nearly right gets the same refusal as any other" {
+  with_server(() => {
+    token = each(gateway_token, engineer_token)
+    guess: Text = each(token[..token.size - 1], "{token}0", token.upper_ascii(), "{token} {token}")
+    reply = write_bytes("stranger", "AUTH {guess}\nMARKETS\n", 10s)
+    expect reply.bytes() == Rejection.auth.reply().bytes and reply.is_closed()
+  })
+}
+
 test "the server won't start unless each name has one role" {
   tokens: Text = each("ann 3 {engineer_token}\n", "ann 1 {gateway_token}\nann 2 {engineer_token}\n")
   scenarios.run(main, autostart: false, files: [("tokens", tokens)], () => {
