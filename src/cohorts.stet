@@ -70,7 +70,6 @@ fn Cohort.failure_ages(self) -> List<Hours> {
 
   var ages = @failures.map(life => life.hours)
   prove @failures.is_sorted_by(life => life.hours)
-  prove ages.is_sorted()
   ages.dedup()
   ages
 }

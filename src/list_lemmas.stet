@@ -13,8 +13,6 @@ pub proof fn skip_to<T: Exact, U: Exact>(
     items[..next + 1].flat_map(piece),
     items[..done].flat_map(piece) + piece(items[next]),
   )
-
-  skip(items, done, next, piece)
 }
 
 pub proof fn skip<T: Exact, U: Exact>(items: [T], done: Int, end: Int, piece: fn(T) -> List<U>) {

@@ -14,8 +14,6 @@ pub fn State.batches(self, group: Group) -> List<Name> {
 
   prove every batch: Name {
     @lives_of(group, batch).is_empty() or @has_key((group.kind, group.market, batch))
-  } by {
-    lives_have_key(self, group, batch)
   }
 
   var batches = List<Name>(), last: Position? = none
@@ -61,8 +59,6 @@ pub fn State.groups(self) -> List<Group> {
     every batch: Name {
       @lives_of(group, batch).is_empty() or @has_key((group.kind, group.market, batch))
     }
-  } by {
-    lives_have_key(self, group, batch)
   }
 
   var groups = List<Group>(), last: Position? = none
@@ -108,16 +104,5 @@ spec fn State.has_key(self, key: BatchKey) -> Bool {
   opaque
   any serial: Name {
     @row(serial) is some(unit) and is_key_of(key, unit.market, unit.slots)
-  }
-}
-
-proof fn lives_have_key(state: State, group: Group, batch: Name) {
-  claim state.lives_of(group, batch).is_empty() or state.has_key((group.kind, group.market, batch))
-
-  prove every (_, unit) in state.units.entries() {
-    group.lives_in(unit, batch).is_empty()
-      or is_key_of((group.kind, group.market, batch), unit.market, unit.slots)
-  } by {
-    units.lives_come_from_parts(unit, group.kind, batch)
   }
 }

@@ -82,10 +82,6 @@ fn second_highest(ages: [Hours]) -> Hours? {
 
   sorted = ages.sorted()
   prove every age: Hours {
-    ages.count(each => each >= age) == sorted.count(each => each >= age)
-  }
-
-  prove every age: Hours {
     (sorted.size >= 2 and age <= sorted[sorted.size - 2])
       == (sorted.count(each => each >= age) >= 2)
   } by {
@@ -99,13 +95,6 @@ proof fn last_two(sorted: [Hours], age: Hours) {
   require sorted.is_sorted()
   claim (sorted.size >= 2 and age <= sorted[sorted.size - 2])
     == (sorted.count(each => each >= age) >= 2)
-
-  if sorted.size >= 2 {
-    prove sorted.count(each => each >= age)
-      == sorted[..sorted.size - 2].count(each => each >= age)
-        + Int(sorted[sorted.size - 2] >= age)
-        + Int(sorted[sorted.size - 1] >= age)
-  }
 }
 
 fn oldest_age(lives: List<Life>) -> Hours? {

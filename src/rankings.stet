@@ -97,12 +97,10 @@ fn compare_in_each_market(state: State, kind: Name) -> List<Comparison> {
   groups = state.groups()
   var comparisons = List<Comparison>()
   for done, group in groups {
-    invariant every comparison in comparisons { comparison.is_fair_in_its_market(state, kind) }
     invariant every comparison in comparisons {
       any passed in groups[..done] { passed.kind == kind and comparison.market == passed.market }
     }
 
-    invariant comparisons.all_distinct(comparison => (comparison.market, comparison.batch))
     invariant every passed in groups[..done] {
       every batch: Name {
         if passed.kind == kind and not state.lives_of(passed, batch).is_empty() {

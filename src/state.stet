@@ -28,6 +28,8 @@ UnitIndexes is store.Indexes<Name, Unit> {
     }
 
     for done, slot in unit.slots {
+      // The index has gained the keys of the slots so far, and then those of this one's parts so
+      // far.
       invariant every key: BatchKey {
         @batch.has(key)
           == ((old @batch).has(key) or is_key_of(key, unit.market, unit.slots[..done]))

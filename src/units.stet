@@ -204,7 +204,6 @@ pub fn Unit.lives(self, kind: Name, batch: Name) -> List<Life> {
   spec at = @slots.find_where(each => each.kind == kind) else 0
   proof list_lemmas.skip_to(@slots, 0, at, each => @lives_in(each, kind, batch))
   proof list_lemmas.skip(@slots, at + 1, @slots.size, each => @lives_in(each, kind, batch))
-  prove @lives_of(kind, batch) == @lives_in(slot, kind, batch)
   slot.parts.filter(part => part.batch == batch).map(part => part.life(@meter))
 }
 
