@@ -60,11 +60,12 @@ pub fn head_to_head(state: State, group: Group, first: Name, second: Name) -> Li
 // A bad batch that was spread thinly may not stand out in any one market, so each batch that went
 // to several also has its evidence added up.
 pub fn in_every_market(state: State, kind: Name) -> List<Finding> {
-  // The rows are those of the separate markets, and sums of those.
+  // The rows are those of the separate markets, once each, and sums of those.
   claim if succeeds and compare_in_each_market(state, kind) returns separate {
-    (every comparison in separate {
-      any finding in result { identical(finding.comparison, comparison) }
-    })
+    result.map(finding => finding.comparison).count(row => row.market is not none) == separate.size
+      and (every comparison in separate {
+        any finding in result { identical(finding.comparison, comparison) }
+      })
       and every finding in result {
         finding.comparison.is_sum_of(separate)
           or any comparison in separate { identical(finding.comparison, comparison) }
@@ -72,7 +73,10 @@ pub fn in_every_market(state: State, kind: Name) -> List<Finding> {
   }
 
   separate = compare_in_each_market(state, kind)
-  rank(separate + combine_by_batch(separate))
+  combined = combine_by_batch(separate)
+  prove separate.count(row => row.market is not none) == separate.size
+  prove combined.count(row => row.market is not none) == 0
+  rank(separate + combined)
 }
 
 fn compare_in_each_market(state: State, kind: Name) -> List<Comparison> {
