@@ -110,6 +110,18 @@ test "comparing two batches shows a poor one that a worse one hides" {
   expect reply_to(state, "COMPARE pump DE good good") == Rejection.same.reply()
 }
 
+test "batches that can't be tested don't weaken the evidence against one that can" {
+  var state = State()
+  ship(edit state, "DE", "good", pumps(1, 50))
+  ship(edit state, "DE", "poor", pumps(9, 50))
+  for i in 0..5 {
+    ship(edit state, "DE", "new{i}", lives(failed: [], quiet: [99]))
+  }
+
+  // A p-value of 0.0107 is weak evidence in two tests, and would be none in seven.
+  expect verdicts(state, "RANK pump DE")[0] == "DE poor weak"
+}
+
 test "of two batches whose p-values are too small for a float, the faster to fail comes first" {
   comparisons = each([900, 1_000], [1_000, 900]).map(observed => Comparison {
     market: "DE",
