@@ -4,6 +4,7 @@ import server/saved_state
 import ./protocol { Report }
 import ./rejection { Rejection }
 import ./state { database, State }
+import ./units { Unit }
 import ./values { Name }
 
 // Returns the replies, once the reports are on disk. If this fails, they may or may not be saved.
@@ -50,7 +51,26 @@ fn answer_all(edit state: State, reports: [Report]) -> List<Text> {
   replies
 }
 
+// What the report's unit should become, or none if the report should be rejected.
+spec fn outcome_of(state: State, report: Report) -> Unit? {
+  match report {
+    :register(serial, unit) => {
+      known = state.row(serial) else return unit
+      if known.has_same_origin(unit) { known } else { none }
+    }
+    :record(serial, at, event) => (try state.row(serial)).after(at, event)
+  }
+}
+
 pub fn answer(edit state: State, report: Report) -> Text {
+  // Every valid report is accepted, and does just what it should to just its own unit.
+  spec named = match report {
+    :register(serial, _) | :record(serial, _, _) => serial
+  }
+
+  claim outcome_of(old state, report) == if result == "OK\n" { state.row(named) } else { none }
+  claim every other: Name { other == named or state.row(other) == (old state).row(other) }
+
   // A rejected report leaves the state alone, so there's nothing to roll back.
   claim if result == "OK\n" { is_stored(state, report) } else { identical(state, old state) }
   claim state.includes(old state)
