@@ -22,7 +22,9 @@
 - Names are compared exactly, so `DE` and `de` are different markets.
 - A unit stays in one market. Reporting it again with another market or other original parts is a
   conflict.
-- Any gateway may report on any unit. Tokens are read only when the server starts.
+- Any gateway may report on any unit, so the replies can tell it whether a unit or a part is known,
+  and whether a report contradicts what's stored.
+- Tokens are read only when the server starts.
 - An accepted `FAIL` or `REPLACE` is also a reading of the meter, so the unit's other parts count as
   observed until then.
 - A unit that has reported no hours is at risk at age zero only.

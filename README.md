@@ -106,19 +106,57 @@ hidden by a worse one, which `COMPARE` will show.
 
 ## What's proved, and what's tested
 
-Proved, for every input:
-- A part counts as failed only if it's marked as failed, and neither a reading of hours nor taking
-  the part out marks it so. Its hours stop at its failure, its removal or its unit's highest reading.
+The proofs begin at a request that has been parsed, and end at the numbers that an answer is printed
+from. They take the store's word for what its tables and indexes do.
+
+### Proved, for every input
+
+Reports:
+- A part counts as failed only if a report named it as failed. Its hours stop at its failure, its
+  removal or its unit's highest reading, and only reports change the data.
 - A replacement starts at zero hours in its own batch, and shares no hours with the part before it.
-- Given the parts that a curve is built from, its counts at risk and failed are exact at every age,
-  and it gives no survival past the oldest of them. Finding those parts and printing the curve are
-  only tested.
-- A report that's rejected changes nothing, and no report changes another unit.
+- A report is accepted just if its unit and part are known, it contradicts nothing and it's within
+  the limits. It's then stored under its serial number, and changes no other unit or kind of part.
+  One that's rejected changes nothing.
+- No report undoes one that was accepted before it, and `OK` is only returned once the store says
+  that it has saved the change.
+- A report that's sent again is accepted and changes nothing. The same accepted `HOURS`, `FAIL` and
+  `REPLACE` reports give the same unit in any order. If they would all be accepted on time, none is
+  rejected for its order, unless the part that it names isn't known yet.
+
+Queries:
+- The parts behind `CURVE`, `RANK` and `COMPARE` are each stored part of that kind, market and batch
+  exactly once, and no other.
+- A curve's `at_risk` and `failed` are exact at every age, and it gives a survival just where some
+  part is at risk.
+- The log-rank test is given the parts of one kind in one market, and in `COMPARE` just those of the
+  two batches. A ranking's `parts`, `failed` and `observed` are exact, and so is the total that
+  `expected` is a share of. That total and `observed` count failures at just the ages when both this
+  batch and another had parts at risk. A `*` row's counts are the sums of its batch's rows.
+- `CURVE` and `COMPARE` are refused only if a batch has no parts, or both batches are the same,
+  unless the server is busy or short of memory.
+
+Access:
 - A connection saves reports only if it signed in as a gateway, and runs queries only if it signed
-  in as an engineer. Matching a token to its role is only tested.
+  in as an engineer.
 
-Checked at every save: no unit, failure or replacement is dropped or rewritten, and no meter goes back.
+### Checked as it runs
 
-Only tested: the survival estimates, intervals and log-rank figures (against a textbook trial, plain
-models and simulated fleets), that markets are kept apart, that late and repeated reports come to the
-same thing, and that acknowledged reports survive crashes, power failures and a full disk.
+- At every `RANK` and `MARKETS`: the list of markets or batches skips none and repeats none. Given
+  that check, it's proved that a ranking has one row for each batch in each market.
+- At every save, as well as proved: no unit, failure or replacement is dropped or rewritten, and no
+  meter goes back.
+
+### Only tested
+
+- The floating-point figures (survival, intervals, `expected`, `ratio` and `p`) and `evidence`,
+  against a textbook trial, plain models and simulated fleets.
+- Parsing requests, gathering reports into saves, passing each query to the code that answers it,
+  and printing the answers.
+- That `RANK` answers whenever there are parts, the order of its rows, which batches get a `*` row,
+  the ages that `CURVE` chooses, and the rows of `SHOW` and `MARKETS`. Drawn fleets with several
+  markets, kinds and replacements are reported in any order, and every query's answer is compared
+  with a model's.
+- Matching a token to its role, and that refusing a token or a gateway's query reveals nothing.
+- That acknowledged reports survive crashes, power failures and a full disk, and that reports which
+  several gateways send at once all count.
