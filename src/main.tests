@@ -219,6 +219,15 @@ test "reports that are sent together are each answered in order, and half a line
   })
 }
 
+test "a reply doesn't wait for the requests behind it" {
+  with_server(() => {
+    set_disk_fault(:slow(2s))
+    reply = write_bytes("gateway", "UNIT W1 DE pump=P1\nHOURS W1 soon\nHOURS W1 20\n", 3s)
+    expect reply.bytes().utf8_lossy() == "OK\n{Rejection.bad_number.reply()}"
+    expect send("gateway", "") == "OK\n"
+  })
+}
+
 test "a line that is too long closes the connection" {
   with_server(() => {
     reply = write_bytes("gateway", "UNIT {"W".repeat(8_188)}\n", 10s)
