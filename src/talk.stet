@@ -24,6 +24,10 @@ pub fn handle_connection(edit connection: listener.Connection, access: Access) {
   claim before reports.save(_) { Access.role_for returned :gateway }
   claim before queries.read(_) { Access.role_for returned :engineer }
 
+  // Saving and querying can be slow, or be killed, so no reply is left waiting behind either.
+  claim before reports.save(_) { has_flushed_replies() }
+  claim before queries.read(_) { has_flushed_replies() }
+
   role = sign_in(edit connection, access) catch Rejection(rejection) {
     return connection.send(rejection.reply())
   }
@@ -39,6 +43,11 @@ pub fn handle_connection(edit connection: listener.Connection, access: Access) {
 
     connection.send(reply else return)
   }
+}
+
+// `send` holds a reply back while more requests are waiting to be read.
+spec fn has_flushed_replies() -> Bool {
+  after listener.Connection.send returned _ { listener.Connection.flush returned _ }
 }
 
 fn sign_in(edit connection: listener.Connection, access: Access) -> Role {
