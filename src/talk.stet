@@ -34,6 +34,7 @@ pub fn handle_connection(edit connection: listener.Connection, access: Access) {
 
   connection.send("OK\n")
   loop {
+    connection.flush()
     connection.mark_idle()  // A shutdown doesn't wait for a connection that is between requests.
     reply = serve_request(edit connection, role) catch Rejection(rejection) {
       connection.send(rejection.reply())
