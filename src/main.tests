@@ -55,6 +55,20 @@ test "a client has less time to sign in than it has between requests" {
   })
 }
 
+test "a client has 30 seconds in all to sign in, however it spreads out its line" {
+  with_server(() => {
+    pause = each(0s, 10s, 28s)
+    expect not write_bytes("stranger", "", pause).is_closed()
+    expect not write_bytes("stranger", "AUTH ", 29s - pause).is_closed()
+    if each(false, true) {
+      expect send("stranger", "{gateway_token}\n") == "OK\n"
+      expect not write_bytes("stranger", "", 1m).is_closed()
+    } else {
+      expect write_bytes("stranger", "", 2s).is_closed()
+    }
+  })
+}
+
 test "a gateway can't read, and an engineer can't report" {
   with_server(() => {
     expect send("gateway", "UNIT W1 DE pump=P1\nSHOW W1\n") == "OK\n{Rejection.denied.reply()}"
