@@ -1,5 +1,6 @@
 // Handles one connection: it reads each line, parses it, and sends the reply.
 import net
+import tasks
 import server/listener
 import ./access { Access, Role }
 import ./protocol { Report }
@@ -52,10 +53,9 @@ spec fn has_flushed_replies() -> Bool {
 }
 
 fn sign_in(edit connection: listener.Connection, access: Access) -> Role {
-  connection.idle_timeout = sign_in_timeout
   connection.mark_idle()
-  token = protocol.parse_sign_in(connection.read_line(max_line_size)) else fail Rejection.auth
-  connection.idle_timeout = options.idle_timeout
+  line = tasks.limit_waits(sign_in_timeout, () => connection.read_line(max_line_size))
+  token = protocol.parse_sign_in(line) else fail Rejection.auth
   access.role_for(connection.socket, token)
 }
 
