@@ -1,6 +1,6 @@
 import random
 import ./fleets { Fleet }
-import ./helpers { ask, reply_to, state_after }
+import ./helpers { ask, reply_to, state_after, tell }
 
 test "a curve counts each part for the hours that it was observed" {
   state = state_after([
@@ -26,6 +26,20 @@ test "a curve counts each part for the hours that it was observed" {
     == ["201 0 1 - - -", "51 2 0 1.000000 - -", "50 3 0 1.000000 - -"]
   expect reply_to(state, "CURVE {each("drum DE P1", "pump D P1", "pump FR P2")}")
     == Rejection.no_data.reply()
+}
+
+test "a curve that has fallen to zero stays there" {
+  var state = state_after([
+    "UNIT W1 DE pump=P1",
+    "FAIL W1 10 pump 1",
+    "UNIT W2 DE pump=P1",
+    "FAIL W2 20 pump 1",
+  ])
+  expect ask(state, "CURVE pump DE P1 20 1000") == ["20 1 2 0.000000 - -", "1000 0 2 0.000000 - -"]
+
+  // If one more went quiet just then, nobody knows what became of it.
+  for line in ["UNIT W3 DE pump=P1", "HOURS W3 20"] { expect tell(edit state, line) == "OK\n" }
+  expect ask(state, "CURVE pump DE P1 1000") == ["1000 0 2 - - -"]
 }
 
 test "MARKETS lists where each kind of part is, and in how many batches" {
