@@ -80,3 +80,10 @@ fn Cohort.loss_at(self, age: Hours) -> Loss {
 
   Loss { age, at_risk: @at_risk(age), failed: @failed_by(age) - @failed_by(age - 1) }
 }
+
+// Whether there are parts, and each one that didn't fail was outlived by another.
+pub spec fn oldest_all_failed(lives: [Life]) -> Bool {
+  lives.size > 0 and every life in lives {
+    life.has_failed or any other in lives { other.hours > life.hours }
+  }
+}

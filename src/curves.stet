@@ -67,6 +67,13 @@ fn Step.interval(self) -> Interval? {
   Interval { low: @survival.pow(spread), high: @survival.pow(1.0 / spread) }
 }
 
+// Survival is estimated at every age that some part reached. Past that it's never promised, and is
+// only known if the curve has fallen to zero.
+pub spec fn Point.has_survival_if_known(self, lives: [Life]) -> Bool {
+  if lives.any(life => life.hours >= @age) { return @survival is not none }
+  if cohorts.oldest_all_failed(lives) { @survival == 0.0 } else { @survival is none }
+}
+
 pub proof fn counts_only_what_was_observed(lives: List<Life>, age: Hours) {
   spec point = Curve(lives).at(age)
 
@@ -76,6 +83,5 @@ pub proof fn counts_only_what_was_observed(lives: List<Life>, age: Hours) {
   // A part that went quiet is never counted as a failure.
   claim point.failed == lives.count(life => life.has_failed and life.hours <= age)
 
-  // Survival is estimated at every age that some part reached, and is never promised past that.
-  claim (point.survival is not none) == lives.any(life => life.hours >= age)
+  claim point.has_survival_if_known(lives)
 }

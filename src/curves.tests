@@ -32,12 +32,16 @@ type Age = Int where 0 <= it <= 6  // With so few, ties are common.
 test "survival is the product of each hour's share of survivors" (sample: List<(Age, Bool)>) {
   curve = Curve(sample.map(((hours, has_failed)) => Life { hours, has_failed }))
   var expected = 1.0
-  for age in 0..=6 {
-    at_risk = sample.count(((hours, _)) => hours >= age)
-    if at_risk == 0 { return }
-    expected *= 1.0 - F64(sample.count(life => life == (age, true))) / F64(at_risk)
-
+  for age in 0..=7 {
     point = curve.at(age)
+    at_risk = sample.count(((hours, _)) => hours >= age)
+    if at_risk > 0 {
+      expected *= 1.0 - F64(sample.count(life => life == (age, true))) / F64(at_risk)
+    } else if expected > 0.0 {
+      expect point.survival is none and point.interval is none
+      continue
+    }
+
     expect point.survival is some(survival) and (survival - expected).abs() < 1e-12
     expect (point.interval is not none) == (0.0 < expected < 1.0)
     if point.interval is some(interval) {

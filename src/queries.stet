@@ -72,7 +72,7 @@ fn curve_points(state: State, group: Group, batch: Name, chosen_ages: [Hours]) -
     every point in result {
       point.at_risk == lives.count(life => life.hours >= point.age)
         and point.failed == lives.count(life => life.has_failed and life.hours <= point.age)
-        and (point.survival is not none) == (point.at_risk > 0)
+        and point.has_survival_if_known(lives)
     }
   }
 
