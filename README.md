@@ -127,8 +127,8 @@ Reports:
 Queries:
 - The parts behind `CURVE`, `RANK` and `COMPARE` are each stored part of that kind, market and batch
   exactly once, and no other.
-- A curve's `at_risk` and `failed` are exact at every age, and it gives a survival just where some
-  part is at risk.
+- A curve's `at_risk` and `failed` are exact at every age, and it gives a survival wherever some
+  part is at risk. Past that, survival is 0 if the oldest parts all failed, and otherwise unknown.
 - The log-rank test is given the parts of one kind in one market, and in `COMPARE` just those of the
   two batches. A ranking's `parts`, `failed` and `observed` are exact, and so is the total that
   `expected` is a share of. That total and `observed` count failures at just the ages when both this

@@ -87,3 +87,20 @@ pub spec fn oldest_all_failed(lives: [Life]) -> Bool {
     life.has_failed or any other in lives { other.hours > life.hours }
   }
 }
+
+pub fn Cohort.ends_in_failure(self) -> Bool {
+  claim result == oldest_all_failed(@lives)
+
+  oldest = @lives.last() else return false
+  last = @loss_at(oldest.hours)
+  last.failed == last.at_risk
+}
+
+pub proof fn order_is_ignored(lives: [Life], shuffled: [Life]) {
+  require is_permutation(lives, shuffled)
+
+  claim if oldest_all_failed(lives) { oldest_all_failed(shuffled) }
+
+  prove every life in lives { shuffled.has(life) }
+  prove every life in shuffled { lives.has(life) }
+}

@@ -22,8 +22,11 @@ pub data Point { age: Hours, at_risk: Size, failed: Size, survival: F64?, interv
 
 pub fn Curve.new(take lives: List<Life>) -> Curve {
   claim is_permutation(result.cohort.lives, old lives)
+  claim cohorts.oldest_all_failed(result.cohort.lives) == cohorts.oldest_all_failed(old lives)
 
   cohort = Cohort(lives)
+  proof cohorts.order_is_ignored(cohort.lives, old lives)
+  proof cohorts.order_is_ignored(old lives, cohort.lives)
   var steps = List<Step>(), step = before_any_failure
   for loss in cohort.losses() {
     (at_risk, failed) = (F64(loss.at_risk), F64(loss.failed))
@@ -53,7 +56,8 @@ pub fn Curve.at(self, age: Hours) -> Point {
   step = if passed == 0 { before_any_failure } else { @steps[passed - 1] }
   (at_risk, failed) = (@cohort.at_risk(age), @cohort.failed_by(age))
   if at_risk == 0 {
-    return Point { age, at_risk, failed, survival: none, interval: none }
+    survival: F64? = if @cohort.ends_in_failure() { 0.0 } else { none }
+    return Point { age, at_risk, failed, survival, interval: none }
   }
 
   Point { age, at_risk, failed, survival: step.survival, interval: step.interval() }
