@@ -118,8 +118,8 @@ Reports:
 - A report is accepted just if its unit and part are known, it contradicts nothing and it's within
   the limits. It's then stored under its serial number, and changes no other unit or kind of part.
   One that's rejected changes nothing.
-- No report undoes one that was accepted before it, and `OK` is only returned once the store says
-  that it has saved the change.
+- No report undoes one that was accepted before it. A report is only answered `OK` if it was
+  accepted, and once the store says that it has saved the change.
 - A report that's sent again is accepted and changes nothing. The same accepted `HOURS`, `FAIL` and
   `REPLACE` reports give the same unit in any order. If they would all be accepted on time, none is
   rejected for its order, unless the part that it names isn't known yet.
@@ -132,13 +132,16 @@ Queries:
 - The log-rank test is given the parts of one kind in one market, and in `COMPARE` just those of the
   two batches. A ranking's `parts`, `failed` and `observed` are exact, and so is the total that
   `expected` is a share of. That total and `observed` count failures at just the ages when both this
-  batch and another had parts at risk. A `*` row's counts are the sums of its batch's rows.
+  batch and another had parts at risk.
+- A batch has a `*` row just if it went to several markets, and that row's counts are the sums of
+  its others.
 - `CURVE` and `COMPARE` are refused only if a batch has no parts, or both batches are the same,
   unless the server is busy or short of memory.
 
-Access:
+Connections:
 - A connection saves reports only if it signed in as a gateway, and runs queries only if it signed
   in as an engineer.
+- Each reply has gone out before the connection's next save or query starts.
 
 ### Checked as it runs
 
@@ -153,7 +156,7 @@ Access:
   against a textbook trial, plain models and simulated fleets.
 - Parsing requests, gathering reports into saves, passing each query to the code that answers it,
   and printing the answers.
-- That `RANK` answers whenever there are parts, the order of its rows, which batches get a `*` row,
+- That `RANK` answers whenever there are parts, the order of its rows, that no `*` row is repeated,
   the ages that `CURVE` chooses, and the rows of `SHOW` and `MARKETS`. Drawn fleets with several
   markets, kinds and replacements are reported in any order, and every query's answer is compared
   with a model's.

@@ -72,6 +72,11 @@ pub fn in_every_market(state: State, kind: Name) -> List<Finding> {
       }
   }
 
+  // Every batch that went to several markets has its sum.
+  claim if succeeds and compare_in_each_market(state, kind) returns separate {
+    has_every_sum(result.map(finding => finding.comparison), separate)
+  }
+
   separate = compare_in_each_market(state, kind)
   combined = combine_by_batch(separate)
   prove separate.count(row => row.market is not none) == separate.size
@@ -134,13 +139,29 @@ spec fn has_row(comparisons: [Comparison], group: Group, batch: Name) -> Bool {
 
 fn combine_by_batch(separate: [Comparison]) -> List<Comparison> {
   claim every comparison in result { comparison.is_sum_of(separate) }
+  claim has_every_sum(result, separate)
 
   var combined = List<Comparison>()
-  for batch, markets in separate.group_by(comparison => comparison.batch) {
+  by_batch = separate.group_by(comparison => comparison.batch)
+  for batch, markets in by_batch {
+    invariant every passed, rows in by_batch {
+      if not _rest.has(passed) and rows.size > 1 {
+        any row in combined { row.batch == passed }
+      }
+    }
+
     if markets.size > 1 { combined.push(combine(batch, markets)) }
   }
 
   combined
+}
+
+spec fn has_every_sum(rows: [Comparison], separate: [Comparison]) -> Bool {
+  every comparison in separate {
+    if separate.count(each => each.batch == comparison.batch) > 1 {
+      any row in rows { row.market is none and row.batch == comparison.batch }
+    }
+  }
 }
 
 // Whether this adds up the counts of its batch's rows in several markets.

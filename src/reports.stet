@@ -11,10 +11,17 @@ import ./values { Name }
 pub fn save(reports: [Report]) -> Text {
   claim if succeeds { saved_state.Database.change returned _ }
 
-  database.change(
-    rules.no_caller(),
-    (state, _) => answer_all(edit state, reports).join(""),
-  ) catch failure {
+  // The replies are those that these very reports got.
+  claim if succeeds {
+    any answer_all(_, given) returned replies { given == reports and result == replies.join("") }
+  }
+
+  database.change(rules.no_caller(), (state, _) => {
+    // What's saved is just what the reports left.
+    claim any answer_all(left, _) returned _ { identical(left, state) }
+
+    answer_all(edit state, reports).join("")
+  }) catch failure {
     Log.line("can't save reports: {failure}")
     fail Rejection.down
   }

@@ -61,6 +61,11 @@ fn sign_in(edit connection: listener.Connection, access: Access) -> Role {
 
 // Returns the reply, or none if the client has quit.
 fn serve_request(edit connection: listener.Connection, role: Role) -> Text? {
+  // Nothing is acknowledged or answered here without going to the store.
+  claim if succeeds and result is some(reply) {
+    reports.save returned reply or queries.read returned reply
+  }
+
   match (protocol.parse(connection.read_line(max_line_size)), role) {
     (:report(report), :gateway) => reports.save(gather_reports(edit connection, report))
     (:query(query), :engineer) => queries.read(query)

@@ -56,6 +56,9 @@ pub fn Unit.new(market: Name, originals: [Original]) -> Unit {
     }
   }
 
+  // So the order of the list makes no difference, and a repeat in another order isn't a conflict.
+  claim if succeeds { result.slots.is_sorted_by(slot => slot.kind[..]) }
+
   kinds = Set.of(originals.map(original => original.kind))
   if kinds.size != originals.size or not (1 <= kinds.size <= max_slots) { fail Rejection.bad_parts }
   by_kind = originals.sorted_by(original => original.kind[..])
