@@ -186,6 +186,17 @@ test "when several gateways report on one unit at once, every report counts" {
   })
 }
 
+// The second copy changes nothing, but its OK still has to wait for the first one's write.
+test "whatever fails, a report that two gateways send at once is kept if either is told OK" {
+  with_server(() => {
+    for i in 0..2 { sign_in("gateway-{i}", gateway_token) }
+    replies = simulate(() => tasks.map_index(2, i => send("gateway-{i}", "UNIT W1 DE pump=P1\n")))
+    power_loss()
+    start([])
+    if replies.has("OK\n") { expect ask("SHOW W1") == ["DE pump 1 P1 0 running"] }
+  })
+}
+
 test "when gateways disagree about a unit at the same time, just one is believed" {
   with_server(() => {
     for i in 0..2 { sign_in("gateway-{i}", gateway_token) }
