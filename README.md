@@ -66,8 +66,12 @@ is `pump 1`, its replacement is `pump 2`, and so on up to 100. A replacement isn
 so a repair is a `FAIL` and a `REPLACE`, in either order.
 
 `OK` means that the report is on disk. Any report can safely be sent again, so after `ERR down` or a
-lost connection, resend what wasn't answered. Reports may come in any order, once their unit and the
-part that they name are known.
+lost connection, resend each one that didn't get `OK`. Reports may come in any order, once their unit
+and the part that they name are known. One that gets `ERR no_unit` or `ERR no_part` isn't kept, so
+send it again after the `UNIT` or `REPLACE` that it needs.
+
+Send `HOURS` often. If failures arrive sooner than healthy hours do, a young batch looks worse than
+it is ([how much](NOTES.md)).
 
 ### Engineers
 
@@ -102,7 +106,8 @@ An answer is `OK`, the number of rows and the names of the columns, and then a l
 `p` is a binomial tail, since the usual chi-squared figure overstates the evidence from a few
 failures. `evidence` allows for testing many batches at once, but not for asking every day, so take
 `weak` as a reason to watch. And `none` doesn't clear a batch: it may be too small to tell, or be
-hidden by a worse one, which `COMPARE` will show.
+hidden by a worse one, which `COMPARE` will show. But `COMPARE` allows for just its own two rows, so
+it overstates the evidence if you picked the pair for being a ranking's best and worst.
 
 ## What's proved, and what's tested
 

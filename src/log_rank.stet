@@ -141,7 +141,8 @@ pub fn Tally.hazard_ratio(self) -> F64? {
 //
 // The usual chi-squared approximation is far too sure of itself when few parts have failed, which
 // is just when a warning is wanted. This treats each failure as having the same chance of being the
-// batch's. Unequal chances would spread the count less, so it errs on the side of caution.
+// batch's. Unequal chances would spread the count less, so it errs on the side of caution whenever
+// `observed` is at least one more than `expected`.
 pub fn Tally.p_value(self) -> F64? {
   if not @is_tested() { return none }
   binomial.at_least(@observed, trials: @total, chance: @expected / F64(@total))
