@@ -99,8 +99,5 @@ pub fn Cohort.ends_in_failure(self) -> Bool {
 pub proof fn order_is_ignored(lives: [Life], shuffled: [Life]) {
   require is_permutation(lives, shuffled)
 
-  claim if oldest_all_failed(lives) { oldest_all_failed(shuffled) }
-
-  prove every life in lives { shuffled.has(life) }
-  prove every life in shuffled { lives.has(life) }
+  claim oldest_all_failed(lives) == oldest_all_failed(shuffled)
 }

@@ -26,7 +26,6 @@ pub fn Curve.new(take lives: List<Life>) -> Curve {
 
   cohort = Cohort(lives)
   proof cohorts.order_is_ignored(cohort.lives, old lives)
-  proof cohorts.order_is_ignored(old lives, cohort.lives)
   var steps = List<Step>(), step = before_any_failure
   for loss in cohort.losses() {
     (at_risk, failed) = (F64(loss.at_risk), F64(loss.failed))
