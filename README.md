@@ -70,8 +70,7 @@ lost connection, resend each one that didn't get `OK`. Reports may come in any o
 and the part that they name are known. One that gets `ERR no_unit` or `ERR no_part` isn't kept, so
 send it again after the `UNIT` or `REPLACE` that it needs.
 
-Send `HOURS` often. If failures arrive sooner than healthy hours do, a young batch looks worse than
-it is ([how much](NOTES.md)).
+The figures are only fair if gateways keep to the [limits](#limits) on what they send, and when.
 
 ### Engineers
 
@@ -108,6 +107,23 @@ failures. `evidence` allows for testing many batches at once, but not for asking
 `weak` as a reason to watch. And `none` doesn't clear a batch: it may be too small to tell, or be
 hidden by a worse one, which `COMPARE` will show. But `COMPARE` allows for just its own two rows, so
 it overstates the evidence if you picked the pair for being a ranking's best and worst.
+
+## Limits
+
+- **Hours mustn't lag behind failures,** or a good young batch is accused. Reports carry no dates,
+  so the server can't tell. A gateway must either send `HOURS` about every ten running hours, or
+  hold each `FAIL` and `REPLACE` until that unit's next routine report is due. With `HOURS` every
+  250, holding failures took false accusations from 38 trials of 40 to 1.
+- **Gateways must forward a unit's whole history,** since it counts as observed from zero hours.
+  When one batch's failures before 2,000 hours went unreported, an equally good batch was ranked
+  `strong`.
+- **Silence is never a failure,** even if a breakdown caused it. So a batch whose failures also cut
+  the unit off looks better than it is.
+- **Every gateway is trusted with every unit.** Tokens are read only when the server starts, so to
+  withdraw one, take it out of the file and restart.
+- **The fleet must fit in memory,** with room left for queries. A million units of three parts take
+  about 150 MB.
+- **Engineers share four turns** to run queries, and one engineer can take them all.
 
 ## What's proved, and what's tested
 
