@@ -22,11 +22,12 @@ data UnitIndexes { batch: store.Index<BatchKey> }
 
 UnitIndexes is store.Indexes<Name, Unit> {
   fn add_keys(edit self, _serial: Name, unit: Unit) {
-    // A unit is found under each part that it has ever had, and under nothing else.
+    // A unit that counts is found under each part that it has ever had, and under nothing else.
     claim every key: BatchKey {
-      @batch.has(key) == ((old @batch).has(key) or is_key_of(key, unit.market, unit.slots))
+      @batch.has(key) == ((old @batch).has(key) or counts_under(key, unit))
     }
 
+    if unit.is_excluded() { return }
     for done, slot in unit.slots {
       // The index has gained the keys of the slots so far, and then those of this one's parts so
       // far.
@@ -46,6 +47,10 @@ UnitIndexes is store.Indexes<Name, Unit> {
       }
     }
   }
+}
+
+spec fn counts_under(key: BatchKey, unit: Unit) -> Bool {
+  not unit.is_excluded() and is_key_of(key, unit.market, unit.slots)
 }
 
 spec fn is_key_of(key: BatchKey, market: Name, slots: [Slot]) -> Bool {
@@ -73,7 +78,7 @@ pub State is saved_state.Stored {
 }
 
 fn keeps_history(earlier: Unit, later: Unit) -> Bool {
-  claim if later.includes(earlier) { result }
+  claim if later.includes(earlier.with_exclusion(later.excluded_by)) { result }
 
   if not later.has_same_origin(earlier) or later.meter < earlier.meter { return false }
   for slot_index, slot in earlier.slots {
@@ -131,13 +136,45 @@ pub fn State.record(edit self, serial: Name, at: Hours, event: Event) {
   @units.put(serial, unit)
 }
 
-// A life for each part of this kind, market and batch, found by looking at every unit.
+// Takes the unit out of the figures. If it's already out, the first engineer's name stays.
+pub fn State.exclude(edit self, serial: Name, by: Str) {
+  claim match (old @units).row(serial) {
+    none => fails Rejection.no_unit
+    some(unit) => succeeds and @units.row(serial) == unit.with_exclusion(unit.excluded_by else by)
+  }
+
+  claim if (old @units).row(serial)?.is_excluded() != false { identical(self, old self) }
+  claim @units.differs_only_at(old @units, serial)
+
+  var unit = @unit(serial)
+  if unit.is_excluded() { return }
+  unit.excluded_by = by
+  @units.put(serial, unit)
+}
+
+pub fn State.include(edit self, serial: Name) {
+  claim match (old @units).row(serial) {
+    none => fails Rejection.no_unit
+    some(unit) => succeeds and @units.row(serial) == unit.with_exclusion(none)
+  }
+
+  claim if (old @units).row(serial)?.is_excluded() != true { identical(self, old self) }
+  claim @units.differs_only_at(old @units, serial)
+
+  var unit = @unit(serial)
+  if not unit.is_excluded() { return }
+  unit.excluded_by = none
+  @units.put(serial, unit)
+}
+
+// A life for each part of this kind, market and batch, found by looking at every unit that isn't
+// excluded.
 pub spec fn State.lives_of(self, group: Group, batch: Name) -> [Life] {
   @units.entries().flat_map(entry => group.lives_in(entry.1, batch))
 }
 
 spec fn Group.lives_in(self, unit: Unit, batch: Name) -> [Life] {
-  if unit.market == @market { unit.lives_of(@kind, batch) } else { [] }
+  if unit.market == @market and not unit.is_excluded() { unit.lives_of(@kind, batch) } else { [] }
 }
 
 pub fn State.lives(self, group: Group, batch: Name) -> List<Life> {

@@ -56,3 +56,37 @@ test "batches and groups are listed in order, even if one name begins with anoth
   expect state.groups() == names.map(market => Group { kind: "pump", market })
   for group in state.groups() { expect state.batches(group) == names }
 }
+
+fn set_aside(take unit: Unit) -> Unit {
+  unit.excluded_by = "ann"
+  unit
+}
+
+test "excluding or including a unit is no cover for losing a report" {
+  (unit, rewritten) = (unit_after("DE", [(50, :reading)]), unit_after("DE", [(49, :reading)]))
+  excluded = set_aside(unit)
+  expect is_allowed(unit, excluded) and is_allowed(excluded, unit)
+  expect not is_allowed(unit, set_aside(rewritten))
+  expect not is_allowed(excluded, rewritten)
+  expect not is_allowed(excluded, none)
+}
+
+test "none of an excluded unit's parts is found or listed, until it's included" {
+  var state = State()
+  state.register("W1", unit_after("DE", [(50, :replacement("pump", 1, "P2"))]))
+  state.register("W2", unit_after("DE", [(70, :reading)]))
+  state.register("W3", unit_after("FR", []))
+  (german, french) = (Group { kind: "pump", market: "DE" }, Group { kind: "pump", market: "FR" })
+
+  state.exclude("W1", "ann")
+  state.exclude("W3", "ann")
+  state.record("W1", 60, :replacement("pump", 2, "P3"))
+  expect state.groups() == [german] and state.batches(german) == ["P1"]
+  expect state.lives(german, "P1").map(life => life.hours) == [70]
+  expect state.lives(german, each("P2", "P3")) fails :no_data
+
+  state.include("W1")
+  state.include("W3")
+  expect state.groups() == [german, french] and state.batches(german) == ["P1", "P2", "P3"]
+  expect state.lives(german, "P1").map(life => life.hours) == [50, 70]
+}

@@ -22,11 +22,13 @@ pub type Event =
   | failure(kind: Name, number: PartNumber)
   | replacement(kind: Name, number: PartNumber, batch: Name)
 
-// `meter` is the highest reading that has been reported.
+// `meter` is the highest reading that has been reported. `excluded_by` names the engineer who has
+// set the unit aside, if any. That's a name from the tokens file, so it needn't be a Name.
 pub type Unit {
   pub readonly market: Name,
   pub readonly meter: Hours = 0,
   pub readonly slots: List<Slot>,
+  pub excluded_by: Text? = none,
 }
   // No part is credited with running past the unit's last report.
   claim every slot in @slots { slot.is_within(@meter) }
@@ -42,6 +44,8 @@ pub Unit is store.Row
 pub fn Unit.new(market: Name, originals: [Original]) -> Unit {
   claim succeeds
     == (1 <= originals.size <= 32 and originals.all_distinct(original => original.kind))
+
+  claim if succeeds { not result.is_excluded() }
 
   // It has just the parts that were listed, and none of them has run yet.
   claim if succeeds {
@@ -64,6 +68,15 @@ pub fn Unit.new(market: Name, originals: [Original]) -> Unit {
   by_kind = originals.sorted_by(original => original.kind[..])
   Unit { market, slots: by_kind.map(original => Slot(original.kind, original.batch)) }
 }
+
+pub fn Unit.is_excluded(self) -> Bool {
+  claim result == (@excluded_by is not none)
+
+  @excluded_by is not none
+}
+
+// The same unit, but excluded by this engineer, or by none.
+pub spec fn Unit.with_exclusion(self, by: Text?) -> Unit { Unit { ..self, excluded_by: by } }
 
 // Whether both units went to the same market with the same parts.
 pub fn Unit.has_same_origin(self, other: Unit) -> Bool {
@@ -109,8 +122,10 @@ pub spec fn Unit.knows_part_in(self, event: Event) -> Bool {
 }
 
 // Whether this is the same unit as `earlier`, with all that was known of that, and maybe more.
+// Reports are all that can have come between the two, so it's excluded just as that was.
 pub spec fn Unit.includes(self, earlier: Unit) -> Bool {
   @market == earlier.market
+    and @excluded_by == earlier.excluded_by
     and @meter >= earlier.meter
     and @slots.size == earlier.slots.size
     and every i, slot in earlier.slots { @slots[i].includes(slot) }
