@@ -1,4 +1,4 @@
-// Says whether a token belongs to a gateway or to an engineer.
+// Says whose a token is, and whether that's a gateway or an engineer.
 import net
 import server/auth_throttle
 import server/config
@@ -9,6 +9,9 @@ pub table Role | number: Int {
   gateway      | 1
   engineer     | 2
 }
+
+// Someone who has signed in, by their name in the file of tokens.
+pub type Client { pub readonly name: Text, pub readonly role: Role }
 
 pub type Access { tokens: config.Tokens, roles: Map<Text, Role> }
 
@@ -24,9 +27,12 @@ pub fn Access.new(take tokens: config.Tokens) -> Access {
   Access { tokens, roles }
 }
 
-pub fn Access.role_for(self, socket: net.Conn, token: Str) -> Role {
+pub fn Access.identify(self, socket: net.Conn, token: Str) -> Client {
   match auth_throttle.verify_token_text(socket, token, @tokens) {
-    :valid(name) => @roles.get(name) else panic("every token's owner has a role")
+    :valid(name) => Client {
+      name,
+      role: @roles.get(name) else panic("every token's owner has a role"),
+    }
     :invalid => fail Rejection.auth
     :try_later => fail Rejection.busy
   }

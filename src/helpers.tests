@@ -1,4 +1,5 @@
 // Lets tests speak the protocol to a plain State, with no server or disk.
+import ./decisions
 import ./protocol
 import ./queries
 import ./reports
@@ -8,6 +9,12 @@ import ./state { State }
 pub fn tell(edit state: State, line: Str) -> Text {
   :report(report) = protocol.parse(line) else panic("this isn't a report")
   reports.answer(edit state, report)
+}
+
+// Returns the reply to an EXCLUDE or an INCLUDE from this engineer.
+pub fn decide(edit state: State, line: Str, by: Str = "ann") -> Text {
+  :decision(decision) = protocol.parse(line) else panic("this isn't a decision")
+  decisions.answer(edit state, decision, by)
 }
 
 pub fn state_after(lines: [Str]) -> State {

@@ -11,19 +11,23 @@ import server/config
 import server/listener
 import server/saved_state
 import ./access { Access }
+import ./decisions
 import ./queries
 import ./reports
 import ./state { database }
 import ./talk
 
-// The data is only changed by reports and only read by queries, so no timer can make anything of a
-// unit's silence. Both are only reached through `handle_connection`, which checks the client's
-// role.
-claim never uses saved_state.Database.change except [reports.save]
+// The data is only changed by reports and decisions, and only read by queries, so no timer can make
+// anything of a unit's silence. All three are only reached through `handle_connection`, which
+// checks the client's role.
+claim never uses saved_state.Database.change except [reports.save, decisions.save]
 claim never uses saved_state.Database.state except [queries.read]
 claim never uses state.State.record except [reports.save]
 claim never uses state.State.register except [reports.save]
+claim never uses state.State.exclude except [decisions.save]
+claim never uses state.State.include except [decisions.save]
 claim never uses reports.save except [talk.handle_connection]
+claim never uses decisions.save except [talk.handle_connection]
 claim never uses queries.read except [talk.handle_connection]
 
 data Options is cli.Cli {

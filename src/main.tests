@@ -270,3 +270,50 @@ test "a shutdown doesn't wait for an idle client" {
     expect elapsed_ms < 1000
   })
 }
+
+// ## Excluding units
+
+test "an engineer can exclude a unit and include it, and both survive a power failure" {
+  with_server(() => {
+    expect send("gateway", "UNIT W1 DE pump=P1\n") == "OK\n"
+    expect reply_to("EXCLUDE W1\nMARKETS") == "OK\nOK 0 kind market batches\n"
+    power_loss()
+    start([])
+    expect ask("MARKETS") == []
+
+    expect reply_to("INCLUDE W1") == "OK\n"
+    power_loss()
+    start([])
+    expect ask("MARKETS") == ["pump DE 1"]
+  })
+}
+
+test "a gateway can't exclude or include, and its refusal is the same for any unit" {
+  with_server(() => {
+    expect send("gateway", "UNIT W1 DE pump=P1\nUNIT W2 FR pump=P1\n") == "OK\nOK\n"
+    expect reply_to("EXCLUDE W1") == "OK\n"
+
+    // It comes behind a report, where the server looks for more to save.
+    line: Text = "{each("EXCLUDE", "INCLUDE")} {each("W1", "W2", "W3")}"
+    expect send("gateway", "HOURS W1 5\n{line}\n") == "OK\n{Rejection.denied.reply()}"
+    expect ask("MARKETS") == ["pump FR 1"]
+  })
+}
+
+test "a decision that can't be saved isn't acknowledged, and can be sent again" {
+  with_server(() => {
+    expect send("gateway", "UNIT W1 DE pump=P1\n") == "OK\n"
+    for line in ["EXCLUDE W1", "INCLUDE W1"] {
+      markets = ask("MARKETS")
+      sign_in(line, engineer_token)
+      set_disk_fault(:full)
+      reply = write_bytes(line, "{line}\n", 10s)
+      expect reply.bytes() == Rejection.down.reply().bytes and reply.is_closed()
+      expect ask("MARKETS") == markets
+
+      set_disk_fault(:ok)
+      expect reply_to(line) == "OK\n"
+      expect ask("MARKETS") != markets
+    }
+  })
+}

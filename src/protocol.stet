@@ -5,7 +5,7 @@ import ./state { Group }
 import ./units { Event, Original, Unit }
 import ./values { Hours, Name }
 
-pub type Request = report(Report) | query(Query) | quit
+pub type Request = report(Report) | query(Query) | decision(Decision) | quit
 
 // What a gateway tells the server.
 pub type Report = register(serial: Name, unit: Unit) | record(serial: Name, at: Hours, event: Event)
@@ -18,6 +18,9 @@ pub type Query =
   | rank_kind(kind: Name)
   | compare(group: Group, first: Name, second: Name)
   | markets
+
+// An engineer's word on whether a unit counts in the figures.
+pub type Decision = exclude(serial: Name) | include(serial: Name)
 
 // Returns the token from a connection's first line.
 pub fn parse_sign_in(line: [u8]) -> Text? {
@@ -48,6 +51,8 @@ pub fn parse(line: [u8]) -> Request {
     ["COMPARE", kind, market, first, second] =>
       :query(:compare(parse_group(kind, market), parse_name(first), parse_name(second)))
     ["MARKETS"] => :query(:markets)
+    ["EXCLUDE", serial] => :decision(:exclude(parse_name(serial)))
+    ["INCLUDE", serial] => :decision(:include(parse_name(serial)))
     ["QUIT"] => :quit
     [word, ..] if is_command(word) => fail Rejection.args
     else => fail Rejection.unknown
@@ -56,7 +61,7 @@ pub fn parse(line: [u8]) -> Request {
 
 fn is_command(word: Str) -> Bool {
   word is "UNIT" | "HOURS" | "FAIL" | "REPLACE" | "SHOW" | "CURVE" | "RANK" | "COMPARE" | "MARKETS"
-    | "QUIT"
+    | "EXCLUDE" | "INCLUDE" | "QUIT"
 }
 
 fn parse_record(serial: Str, at: Str, event: Event) -> Request {

@@ -29,3 +29,10 @@ test "numbers are whole, and in range" {
   ) fails :bad_number
   expect parse("FAIL W1 5 pump {each(0, 101)}") fails :bad_number
 }
+
+test "a decision names just one unit" {
+  command = each("EXCLUDE", "INCLUDE")
+  expect parse("{command} W1") is :decision(_)
+  expect parse("{command}{each("", " W1 W2")}") fails :args
+  expect parse("{command} A!") fails :bad_name
+}

@@ -2,7 +2,8 @@
 import net
 import tasks
 import server/listener
-import ./access { Access, Role }
+import ./access { Access, Client, Role }
+import ./decisions
 import ./protocol { Report }
 import ./queries
 import ./rejection { Rejection }
@@ -22,14 +23,20 @@ pub const options: listener.Options = listener.Options {
 }
 
 pub fn handle_connection(edit connection: listener.Connection, access: Access) {
-  claim before reports.save(_) { Access.role_for returned :gateway }
-  claim before queries.read(_) { Access.role_for returned :engineer }
+  claim before reports.save(_) { has_signed_in_as(:gateway) }
+  claim before queries.read(_) { has_signed_in_as(:engineer) }
+
+  // Only an engineer can exclude or include, and only in their own name.
+  claim before decisions.save(_, by) {
+    any Access.identify(_, _, _) returned known { known.role is :engineer and known.name == by }
+  }
 
   // Saving and querying can be slow, or be killed, so no reply is left waiting behind either.
   claim before reports.save(_) { has_flushed_replies() }
+  claim before decisions.save(_, _) { has_flushed_replies() }
   claim before queries.read(_) { has_flushed_replies() }
 
-  role = sign_in(edit connection, access) catch Rejection(rejection) {
+  client = sign_in(edit connection, access) catch Rejection(rejection) {
     return connection.send(rejection.reply())
   }
 
@@ -37,7 +44,7 @@ pub fn handle_connection(edit connection: listener.Connection, access: Access) {
   loop {
     connection.flush()
     connection.mark_idle()  // A shutdown doesn't wait for a connection that is between requests.
-    reply = serve_request(edit connection, role) catch Rejection(rejection) {
+    reply = serve_request(edit connection, client) catch Rejection(rejection) {
       connection.send(rejection.reply())
       if rejection.closes_connection() { return }
       continue
@@ -47,29 +54,34 @@ pub fn handle_connection(edit connection: listener.Connection, access: Access) {
   }
 }
 
+spec fn has_signed_in_as(role: Role) -> Bool {
+  any Access.identify(_, _, _) returned client { client.role == role }
+}
+
 // `send` holds a reply back while more requests are waiting to be read.
 spec fn has_flushed_replies() -> Bool {
   after listener.Connection.send returned _ { listener.Connection.flush returned _ }
 }
 
-fn sign_in(edit connection: listener.Connection, access: Access) -> Role {
+fn sign_in(edit connection: listener.Connection, access: Access) -> Client {
   connection.mark_idle()
   line = tasks.limit_waits(sign_in_timeout, () => connection.read_line(max_line_size))
   token = protocol.parse_sign_in(line) else fail Rejection.auth
-  access.role_for(connection.socket, token)
+  access.identify(connection.socket, token)
 }
 
 // Returns the reply, or none if the client has quit.
-fn serve_request(edit connection: listener.Connection, role: Role) -> Text? {
+fn serve_request(edit connection: listener.Connection, client: Client) -> Text? {
   // Nothing is acknowledged or answered here without going to the store.
   claim if succeeds and result is some(reply) {
-    reports.save returned reply or queries.read returned reply
+    reports.save returned reply or decisions.save returned reply or queries.read returned reply
   }
 
-  match (protocol.parse(connection.read_line(max_line_size)), role) {
+  match (protocol.parse(connection.read_line(max_line_size)), client.role) {
     (:report(report), :gateway) => reports.save(gather_reports(edit connection, report))
     (:query(query), :engineer) => queries.read(query)
-    (:report(_), :engineer) | (:query(_), :gateway) => fail Rejection.denied
+    (:decision(decision), :engineer) => decisions.save(decision, client.name)
+    (:report(_), :engineer) | (:query(_) | :decision(_), :gateway) => fail Rejection.denied
     (:quit, _) => none
   }
 }

@@ -1,0 +1,35 @@
+import ./helpers { ask, decide, reply_to, state_after, tell }
+
+test "a unit that's excluded still takes reports, and they count once it's included" {
+  var state = state_after(["UNIT W1 DE pump=P1", "HOURS W1 10"])
+  expect decide(edit state, "EXCLUDE W1") == "OK\n"
+  for line in ["UNIT W1 DE pump=P1", "FAIL W1 20 pump 1"] {
+    expect tell(edit state, line) == "OK\n"
+    expect reply_to(state, "CURVE pump DE P1") == Rejection.no_data.reply()
+  }
+
+  expect ask(state, "SHOW W1") == ["DE pump 1 P1 20 failed"]
+  expect decide(edit state, "INCLUDE W1") == "OK\n"
+  expect ask(state, "CURVE pump DE P1 20") == ["20 1 1 0.000000 - -"]
+}
+
+test "a decision that's repeated changes nothing, so one INCLUDE undoes two EXCLUDEs" {
+  var state = state_after(["UNIT W1 DE pump=P1"])
+  for (line, by, excluded_by) in [
+    ("INCLUDE W1", "ann", "nobody"),
+    ("EXCLUDE W1", "ann", "ann"),
+    ("EXCLUDE W1", "bob", "ann"),
+    ("INCLUDE W1", "bob", "nobody"),
+    ("EXCLUDE W1", "bob", "bob"),
+  ] {
+    expect decide(edit state, line, by) == "OK\n"
+    expect (state.unit("W1").excluded_by else "nobody") == excluded_by
+  }
+}
+
+test "a decision on an unknown serial is refused, and isn't remembered" {
+  var state = State()
+  expect decide(edit state, "{each("EXCLUDE", "INCLUDE")} W1") == Rejection.no_unit.reply()
+  expect tell(edit state, "UNIT W1 DE pump=P1") == "OK\n"
+  expect ask(state, "MARKETS") == ["pump DE 1"]
+}
