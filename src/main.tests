@@ -92,6 +92,7 @@ test "every query from a gateway gets the same refusal, whatever is stored" {
       "RANK pump",
       "COMPARE pump DE P1 P2",
       "MARKETS",
+      "EXCLUDED",
     ] {
       expect send("gateway", "{query}\n") == Rejection.denied.reply()
     }
@@ -316,4 +317,21 @@ test "a decision that can't be saved isn't acknowledged, and can be sent again" 
       expect ask("MARKETS") != markets
     }
   })
+}
+
+test "an exclusion keeps its engineer's name, even an unusual one that has since been withdrawn" {
+  with_server(() => {
+    expect send("gateway", "UNIT W1 DE pump=P1\n") == "OK\n"
+    name: Text = each("zoë@example.com", "z".repeat(255))
+    restart_with_engineer(name)
+    expect reply_to("EXCLUDE W1") == "OK\n"
+    restart_with_engineer("ann")
+    expect ask("EXCLUDED") == ["W1 DE {name}"]
+  })
+}
+
+fn restart_with_engineer(name: Str) {
+  send_sigterm()
+  scenarios.write_file("tokens", "{name} 2 {engineer_token}\n")
+  start([])
 }

@@ -18,6 +18,7 @@ pub type Query =
   | rank_kind(kind: Name)
   | compare(group: Group, first: Name, second: Name)
   | markets
+  | excluded
 
 // An engineer's word on whether a unit counts in the figures.
 pub type Decision = exclude(serial: Name) | include(serial: Name)
@@ -51,6 +52,7 @@ pub fn parse(line: [u8]) -> Request {
     ["COMPARE", kind, market, first, second] =>
       :query(:compare(parse_group(kind, market), parse_name(first), parse_name(second)))
     ["MARKETS"] => :query(:markets)
+    ["EXCLUDED"] => :query(:excluded)
     ["EXCLUDE", serial] => :decision(:exclude(parse_name(serial)))
     ["INCLUDE", serial] => :decision(:include(parse_name(serial)))
     ["QUIT"] => :quit
@@ -61,7 +63,7 @@ pub fn parse(line: [u8]) -> Request {
 
 fn is_command(word: Str) -> Bool {
   word is "UNIT" | "HOURS" | "FAIL" | "REPLACE" | "SHOW" | "CURVE" | "RANK" | "COMPARE" | "MARKETS"
-    | "EXCLUDE" | "INCLUDE" | "QUIT"
+    | "EXCLUDED" | "EXCLUDE" | "INCLUDE" | "QUIT"
 }
 
 fn parse_record(serial: Str, at: Str, event: Event) -> Request {

@@ -2,6 +2,7 @@ expect parse("") fails :unknown
 expect parse("unit W1 DE pump=P1") fails :unknown
 expect parse("SHOW") fails :args
 expect parse("SHOW W1 W2") fails :args
+expect parse("EXCLUDED W1") fails :args
 
 test "a name is 1 to 64 plain characters" {
   expect parse("SHOW aZ09-_./") == :query(:show("aZ09-_./"))

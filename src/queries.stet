@@ -36,12 +36,18 @@ fn run(state: State, query: Query) -> Text {
     :compare(group, first, second) =>
       ranking_table(rankings.head_to_head(state, group, first, second))
     :markets => markets_table(state)
+    :excluded => exclusions_table(state)
   }
 }
 
 fn markets_table(state: State) -> Text {
   rows = state.groups().map(group => "{group.kind} {group.market} {state.batches(group).size}")
   format_table("kind market batches", rows)
+}
+
+fn exclusions_table(state: State) -> Text {
+  rows = state.exclusions().map(each => "{each.serial} {each.market} {each.by}")
+  format_table("serial market by", rows)
 }
 
 fn unit_table(unit: Unit) -> Text {

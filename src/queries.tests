@@ -1,6 +1,6 @@
 import random
 import ./fleets { Fleet }
-import ./helpers { ask, reply_to, state_after, tell }
+import ./helpers { ask, decide, reply_to, state_after, tell }
 
 test "a curve counts each part for the hours that it was observed" {
   state = state_after([
@@ -51,6 +51,19 @@ test "MARKETS lists where each kind of part is, and in how many batches" {
     "REPLACE W3 5 pump 1 P10",
   ])
   expect ask(state, "MARKETS") == ["motor DE 1", "pump DE 2", "pump FR 1"]
+}
+
+test "EXCLUDED lists each unit that's set aside once, in order of serial" {
+  serials = ["W", "W-", "W1", "W10", "W2", "W_", "w"]
+  var state = state_after(["UNIT W11 DE pump=P1"])
+  expect reply_to(state, "EXCLUDED") == "OK 0 serial market by\n"
+  for serial in reverse serials {
+    expect tell(edit state, "UNIT {serial} FR pump=P1 motor=M1") == "OK\n"
+    expect decide(edit state, "EXCLUDE {serial}") == "OK\n"
+    expect tell(edit state, "REPLACE {serial} 5 pump 1 P2") == "OK\n"
+  }
+
+  expect ask(state, "EXCLUDED") == serials.map(serial => "{serial} FR ann")
 }
 
 // ## Against a model of the real machines

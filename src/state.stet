@@ -18,7 +18,10 @@ pub Group is Ordered
 // A kind of part, a unit's market and that part's batch.
 type BatchKey = (Name, Name, Name)
 
-data UnitIndexes { batch: store.Index<BatchKey> }
+// The excluded units all share one key, so a walk finds them in order of serial number.
+const excluded_key = 0
+
+data UnitIndexes { batch: store.Index<BatchKey>, excluded: store.Index<Int> }
 
 UnitIndexes is store.Indexes<Name, Unit> {
   fn add_keys(edit self, _serial: Name, unit: Unit) {
@@ -27,7 +30,12 @@ UnitIndexes is store.Indexes<Name, Unit> {
       @batch.has(key) == ((old @batch).has(key) or counts_under(key, unit))
     }
 
-    if unit.is_excluded() { return }
+    claim every key: Int {
+      @excluded.has(key)
+        == ((old @excluded).has(key) or (key == excluded_key and unit.is_excluded()))
+    }
+
+    if unit.is_excluded() { return @excluded.add(excluded_key) }
     for done, slot in unit.slots {
       // The index has gained the keys of the slots so far, and then those of this one's parts so
       // far.
@@ -165,6 +173,17 @@ pub fn State.include(edit self, serial: Name) {
   if not unit.is_excluded() { return }
   unit.excluded_by = none
   @units.put(serial, unit)
+}
+
+pub data Exclusion { serial: Name, market: Name, by: Text }
+
+// In order of serial number.
+pub fn State.exclusions(self) -> List<Exclusion> {
+  @units.all_with_key(it => it.excluded, excluded_key).map(row => row.read(unit => Exclusion {
+    serial: row.key(),
+    market: unit.market,
+    by: unit.excluded_by else panic("only an excluded unit has this key"),
+  }))
 }
 
 // A life for each part of this kind, market and batch, found by looking at every unit that isn't
