@@ -1,7 +1,7 @@
 // These tests run the real main on a simulated network, disk and clock.
 import tasks
 import server/scenarios {
-  checkpoint, close, day, move_clock, wait, power_loss, send_sigterm, set_disk_fault, start,
+  checkpoint, close, day, kill, move_clock, wait, power_loss, send_sigterm, set_disk_fault, start,
   write_bytes,
 }
 import ./helpers
@@ -11,12 +11,18 @@ with scenarios
 
 const gateway_token = "gateway-token-0123456789"
 const engineer_token = "engineer-token-0123456789"
+const bob_token = "another-engineer-token-0123456789"
 const flags = ["--listen", "127.0.0.1:8090", "--tokens", "tokens"]
 
 // The scenario begins with the connection "gateway" signed in.
-fn with_server(scenario: fn()) {
-  tokens: Text = "europe 1 {gateway_token}\nann 2 {engineer_token}\n"
-  scenarios.run(main, settings: flags, files: [("tokens", tokens)], () => {
+fn with_server(scenario: fn()) { with_server_on([], scenario) }
+
+// The data folder begins with these files.
+fn with_server_on(saved: [(Str, [u8])], scenario: fn()) {
+  tokens: Text = "europe 1 {gateway_token}\nann 2 {engineer_token}\nbob 2 {bob_token}\n"
+  scenarios.run(main, autostart: false, settings: flags, files: [("tokens", tokens)], () => {
+    for (name, contents) in saved { scenarios.write_file("data/{name}", contents) }
+    start([])
     sign_in("gateway", gateway_token)
     scenario()
   })
@@ -334,4 +340,106 @@ fn restart_with_engineer(name: Str) {
   send_sigterm()
   scenarios.write_file("tokens", "{name} 2 {engineer_token}\n")
   start([])
+}
+
+// A1's hours are mistyped.
+const mistyped_fleet = """
+  UNIT A1 DE pump=A motor=M
+  UNIT A2 DE pump=A
+  UNIT A3 DE pump=A
+  UNIT B1 DE pump=B
+  UNIT B2 DE pump=B
+  UNIT F1 FR pump=A
+  HOURS A1 199999
+  HOURS A2 300
+  FAIL A3 100 pump 1
+  HOURS B1 400
+  FAIL B2 200 pump 1
+  HOURS F1 50
+
+  """
+
+const german_rows: List<Text> = [
+  "DE A 2 1 1 0.83 1.40 0.659722 none",
+  "DE B 2 1 1 1.17 0.71 0.826389 none",
+]
+
+fn exclude_the_mistyped_unit() {
+  expect reply_to("EXCLUDED") == "OK 0 serial market by\n"
+  expect ask("CURVE pump DE A 100 5000")
+    == ["100 3 1 0.666667 0.054073 0.945206", "5000 1 1 0.666667 0.054073 0.945206"]
+  expect reply_to("EXCLUDE A1") == "OK\n"
+  expect ask("CURVE pump DE A 100 5000") == ["100 2 1 0.500000 0.005983 0.910410", "5000 0 1 - - -"]
+}
+
+fn expect_figures_without_it() {
+  expect ask("MARKETS") == ["pump DE 2", "pump FR 1"]
+  expect reply_to("RANK motor") == Rejection.no_data.reply()
+  expect ask("COMPARE pump DE A B") == german_rows
+  expect ask("RANK pump") == [
+    german_rows[0],
+    "* A 3 1 1 0.83 1.40 0.659722 none",
+    german_rows[1],
+    "FR A 1 0 0 0.00 - - untested",
+  ]
+}
+
+test "a mistyped unit is set aside, goes on being reported, and is put back" {
+  with_server(() => {
+    expect send("gateway", mistyped_fleet) == "OK\n".repeat(12)
+    exclude_the_mistyped_unit()
+    expect_figures_without_it()
+
+    // Its reports are treated as ever, and don't bring it back.
+    expect send("gateway", "UNIT A1 DE pump=A motor=M\nHOURS A1 199999\n") == "OK\nOK\n"
+    expect send("gateway", "FAIL A1 150 pump 1\nREPLACE A1 150 pump 1 C\n") == "OK\nOK\n"
+    expect send("gateway", "FAIL A1 160 pump 1\n") == Rejection.conflict.reply()
+    expect ask("SHOW A1")
+      == ["DE motor 1 M 199999 running", "DE pump 1 A 150 failed", "DE pump 2 C 199849 running"]
+    expect_figures_without_it()
+    expect reply_to("CURVE pump DE C") == Rejection.no_data.reply()
+
+    // The first engineer's name stays, across a crash.
+    sign_in("bob", bob_token)
+    expect send("bob", "EXCLUDE F1\nEXCLUDE A1\n") == "OK\nOK\n"
+    kill()
+    start([])
+    expect ask("EXCLUDED") == ["A1 DE ann", "F1 FR bob"]
+    expect ask("RANK pump") == german_rows
+    expect reply_to("RANK pump FR") == Rejection.no_data.reply()
+
+    // What's refused changes nothing.
+    sign_in("gateway again", gateway_token)
+    expect send("gateway again", "INCLUDE A1\nEXCLUDE A2\nEXCLUDE Z9\nEXCLUDED\n")
+      == Rejection.denied.reply().repeat(4)
+    expect reply_to("HOURS A2 500") == Rejection.denied.reply()
+    expect reply_to("EXCLUDE Z9\nINCLUDE Z9") == Rejection.no_unit.reply().repeat(2)
+    expect reply_to("EXCLUDE\nEXCLUDED A1") == Rejection.args.reply().repeat(2)
+    expect reply_to("EXCLUDE A!") == Rejection.bad_name.reply()
+    expect send("gateway again", "UNIT Z9 IT motor=M\n") == "OK\n"
+    expect ask("MARKETS") == ["motor IT 1", "pump DE 2"]
+    expect ask("EXCLUDED") == ["A1 DE ann", "F1 FR bob"]
+
+    // It comes back with all that was reported meanwhile.
+    sign_in("bob again", bob_token)
+    expect send("bob again", "INCLUDE A1\nINCLUDE A1\nINCLUDE A2\n") == "OK\nOK\nOK\n"
+    expect ask("CURVE pump DE A 150") == ["150 2 2 0.333333 0.008962 0.774149"]
+    expect ask("MARKETS") == ["motor DE 1", "motor IT 1", "pump DE 3"]
+    expect ask("EXCLUDED") == ["F1 FR bob"]
+    expect send("bob again", "EXCLUDE A1\n") == "OK\n"
+    expect ask("EXCLUDED") == ["A1 DE bob", "F1 FR bob"]
+  })
+}
+
+// What the last version without exclusions saved of `mistyped_fleet`, less the zeros at the end of
+// its journal.
+const old_data = embed "before_exclusions/"
+
+test "data that was saved before there were exclusions opens with none" {
+  with_server_on(old_data, () => {
+    exclude_the_mistyped_unit()
+    power_loss()
+    start([])
+    expect_figures_without_it()
+  })
 }

@@ -1,0 +1,2 @@
+
+2200943627 1684 5 2 1333
