@@ -1,3 +1,5 @@
+import random
+import ./fleets
 import ./helpers { ask, decide, reply_to, state_after, tell }
 
 test "a unit that's excluded still takes reports, and they count once it's included" {
@@ -32,4 +34,44 @@ test "a decision on an unknown serial is refused, and isn't remembered" {
   expect decide(edit state, "{each("EXCLUDE", "INCLUDE")} W1") == Rejection.no_unit.reply()
   expect tell(edit state, "UNIT W1 DE pump=P1") == "OK\n"
   expect ask(state, "MARKETS") == ["pump DE 1"]
+}
+
+// Every query about a drawn fleet's figures.
+fn figure_queries() -> List<Text> {
+  var queries: List<Text> = ["MARKETS"]
+  for kind in fleets.kinds {
+    queries.push("RANK {kind}")
+    for market in fleets.markets {
+      queries.push("RANK {kind} {market}")
+      for batch in fleets.batches {
+        queries.push("CURVE {kind} {market} {batch}")
+        for other in fleets.batches { queries.push("COMPARE {kind} {market} {batch} {other}") }
+      }
+    }
+  }
+
+  queries
+}
+
+fn expect_same_figures(state: State, other: State) {
+  for query in figure_queries() { expect reply_to(state, query) == reply_to(other, query) }
+}
+
+test "excluded units are as if never reported, and included ones as if never excluded" (seed: u64) {
+  var rng = random.new(seed)
+  var fleet = fleets.draw(edit rng)
+  var state = fleet.delivered_in_any_order(edit rng)
+  serials = fleet.excluded.keys().map(machine => "W{machine}")
+
+  var without = State()
+  for message in fleet.sent {
+    if serials.any(serial => message.line.words().get(1) == serial) { continue }
+    expect tell(edit without, message.line) == "OK\n"
+  }
+
+  expect_same_figures(state, without)
+
+  for serial in serials { expect decide(edit state, "INCLUDE {serial}") == "OK\n" }
+  expect_same_figures(state, fleet.delivered_in_order())
+  expect ask(state, "EXCLUDED") == []
 }

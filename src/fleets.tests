@@ -1,7 +1,7 @@
 // A model of the real machines, in which each part has a stopwatch of its own. It shares no code
 // with the server, so it says what the answers should be.
 import random
-import ./helpers { tell }
+import ./helpers { decide, tell }
 import ./rejection { Rejection }
 import ./state { State }
 
@@ -36,15 +36,22 @@ data Machine { market: Text, announced_by: Size, meter: Int = 0 }
 // `needs` has the positions of the messages that announce its unit and the part that it names.
 pub data Message { line: Text, needs: List<Size> = [] }
 
+// `excluded` has each machine that's set aside, and the engineer who did that.
 pub type Fleet {
   machines: List<Machine> = [],
   pub readonly parts: List<ModelPart> = [],
   pub readonly sent: List<Message> = [],
+  pub readonly excluded: Map<Size, Text> = Map(),
 }
 
 pub fn Fleet.new() -> Fleet { Fleet {} }
 
 pub fn Fleet.hours_run(self) -> Int { @machines.sum(machine => machine.meter) }
+
+// The parts that the figures are made of.
+pub fn Fleet.counted_parts(self) -> List<ModelPart> {
+  @parts.filter(part => not @excluded.has(part.machine))
+}
 
 // Adds a machine with a part of each (kind, batch). The first is W0, the next is W1, and so on.
 pub fn Fleet.ship(edit self, market: Str, originals: [(Text, Text)]) {
@@ -139,9 +146,11 @@ pub fn Fleet.delivered_in_order(self) -> State {
 }
 
 // Sends every message in a random order, and again in another, until each has been accepted. One
-// may only be refused, and has to be, while its unit or the part that it names is unknown.
-pub fn Fleet.delivered_in_any_order(self, edit rng: random.Rng) -> State {
+// may only be refused, and has to be, while its unit or the part that it names is unknown. In half
+// of the runs, engineers exclude and include units meanwhile.
+pub fn Fleet.delivered_in_any_order(edit self, edit rng: random.Rng) -> State {
   var state = State(), accepted = Set<Text>(), messages = copy @sent
+  has_engineers = rng.below(2) == 0
   while not messages.all(message => accepted.has(message.line)) {
     rng.shuffle(edit messages)
     for message in messages {
@@ -153,8 +162,24 @@ pub fn Fleet.delivered_in_any_order(self, edit rng: random.Rng) -> State {
 
       expect tell(edit state, message.line) == expected
       if expected == "OK\n" { accepted.add(message.line) }
+      if has_engineers and rng.below(4) == 0 { @draw_decision(edit state, accepted, edit rng) }
     }
   }
 
   state
+}
+
+fn Fleet.draw_decision(edit self, edit state: State, accepted: Set<Text>, edit rng: random.Rng) {
+  machine = rng.below(@machines.size)
+  command = if rng.below(2) == 0 { "EXCLUDE" } else { "INCLUDE" }
+  by = if rng.below(2) == 0 { "ann" } else { "bob" }
+  is_known = accepted.has(@sent[@machines[machine].announced_by].line)
+  expected: Text = if is_known { "OK\n" } else { Rejection.no_unit.reply() }
+  expect decide(edit state, "{command} W{machine}", by) == expected
+
+  if command == "INCLUDE" {
+    @excluded.swap_remove(machine)
+  } else if is_known and not @excluded.has(machine) {
+    @excluded[machine] = by
+  }
 }

@@ -70,7 +70,13 @@ test "EXCLUDED lists each unit that's set aside once, in order of serial" {
 
 fn expect_curves_match(state: State, fleet: Fleet) {
   last_age = fleet.hours_run() + 1
-  for names, parts in fleet.parts.group_by(part => "{part.kind} {part.market} {part.batch}") {
+  for names, reported in fleet.parts.group_by(part => "{part.kind} {part.market} {part.batch}") {
+    parts = reported.filter(part => not fleet.excluded.has(part.machine))
+    if parts.is_empty() {
+      expect reply_to(state, "CURVE {names}") == Rejection.no_data.reply()
+      continue
+    }
+
     ages = List.filled_by(last_age + 1, age => "{age}").join(" ")
     rows = ask(state, "CURVE {names} {ages}")
     for age in 0..=last_age {
@@ -100,9 +106,18 @@ fn expect_units_match(state: State, fleet: Fleet) {
 }
 
 fn expect_markets_match(state: State, fleet: Fleet) {
-  groups = fleet.parts.group_by(part => "{part.kind} {part.market}")
+  groups = fleet.counted_parts().group_by(part => "{part.kind} {part.market}")
   rows = groups.map((names, parts) => "{names} {Set.of(parts.map(part => part.batch)).size}")
   expect ask(state, "MARKETS") == rows.sorted()
+}
+
+fn expect_exclusions_match(state: State, fleet: Fleet) {
+  rows = fleet.parts.filter_map(part => {
+    by = try fleet.excluded.get(part.machine)
+    "W{part.machine} {part.market} {by}"
+  })
+
+  expect ask(state, "EXCLUDED") == Set.of(rows).keys().sorted()
 }
 
 type Machine = Int where 0 <= it <= 2
@@ -130,9 +145,10 @@ test "a fleet's reports give the right answers, in any order and however often t
   seed: u64,
 ) {
   var rng = random.new(seed)
-  fleet = fleets.draw(edit rng)
+  var fleet = fleets.draw(edit rng)
   state = fleet.delivered_in_any_order(edit rng)
   expect_units_match(state, fleet)
   expect_curves_match(state, fleet)
   expect_markets_match(state, fleet)
+  expect_exclusions_match(state, fleet)
 }

@@ -296,10 +296,10 @@ fn expect_ranking(state: State, query: Str, rows: [ModelRow]) {
 
 test "RANK and COMPARE print what the model works out for a drawn fleet" (seed: u64) {
   var rng = random.new(seed)
-  fleet = fleets.draw(edit rng)
+  var fleet = fleets.draw(edit rng)
   state = fleet.delivered_in_any_order(edit rng)
   for kind in fleets.kinds {
-    of_kind = fleet.parts.filter(part => part.kind == kind)
+    of_kind = fleet.counted_parts().filter(part => part.kind == kind)
     expect_ranking(state, "RANK {kind}", model_rows_in_every_market(of_kind))
     for market in fleets.markets {
       parts = of_kind.filter(part => part.market == market)
