@@ -325,6 +325,48 @@ test "a decision that can't be saved isn't acknowledged, and can be sent again" 
   })
 }
 
+// The second one changes nothing, but its OK still has to wait for the first one's write.
+test "whatever fails, a decision that two engineers send at once is kept if either is told OK" {
+  with_server(() => {
+    expect send("gateway", "UNIT W1 DE pump=P1\nFAIL W1 30 pump 1\n") == "OK\nOK\n"
+    is_excluding = each(true, false)
+    if not is_excluding { expect reply_to("EXCLUDE W1") == "OK\n" }
+    line = if is_excluding { "EXCLUDE W1\n" } else { "INCLUDE W1\n" }
+
+    sign_in("ann", engineer_token)
+    sign_in("bob", bob_token)
+    replies = simulate(() => tasks.map(["ann", "bob"], name => send(name, line)))
+    power_loss()
+    start([])
+
+    is_listed = ask("EXCLUDED") != []
+    if replies.has("OK\n") { expect is_listed == is_excluding }
+    expect ask("MARKETS") == if is_listed { [] } else { ["pump DE 1"] }
+    expect ask("SHOW W1") == ["DE pump 1 P1 30 failed"]
+  })
+}
+
+test "when engineers exclude a unit while a gateway reports on it, neither undoes the other" {
+  with_server(() => {
+    expect send("gateway", "UNIT W1 DE pump=P1\n") == "OK\n"
+    sign_in("ann", engineer_token)
+    sign_in("bob", bob_token)
+    requests = [
+      ("ann", "EXCLUDE W1\nEXCLUDED\n"),
+      ("bob", "EXCLUDE W1\nEXCLUDED\n"),
+      ("gateway", "UNIT W1 DE pump=P1\nREPLACE W1 40 pump 1 P2\n"),
+    ]
+    replies = simulate(only: [], () => tasks.map(requests, ((name, text)) => send(name, text)))
+
+    listed = reply_to("EXCLUDED")
+    expect helpers.rows_of(listed) is [row] and row is "W1 DE ann" | "W1 DE bob"
+    expect replies == ["OK\n{listed}", "OK\n{listed}", "OK\nOK\n"]
+    expect ask("MARKETS") == []
+    expect reply_to("INCLUDE W1") == "OK\n"
+    expect ask("MARKETS") == ["pump DE 2"]
+  })
+}
+
 test "an exclusion keeps its engineer's name, even an unusual one that has since been withdrawn" {
   with_server(() => {
     expect send("gateway", "UNIT W1 DE pump=P1\n") == "OK\n"

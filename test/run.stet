@@ -31,10 +31,16 @@ fn converse(port: net.Port, token: Str, requests: Str) -> List<Text> {
   replies.lines().map(line => "{line}")
 }
 
-fn report(port: net.Port, requests: Str) {
-  replies = converse(port, gateway_token, requests)
-  if replies.size != requests.count("\n") { panic("a report got no reply") }
-  if replies.any(reply => reply != "OK") { panic("a report was rejected") }
+fn send_changes(port: net.Port, token: Str, requests: Str) {
+  replies = converse(port, token, requests)
+  if replies.size != requests.count("\n") { panic("a request got no reply") }
+  if replies.any(reply => reply != "OK") { panic("a request was rejected") }
+}
+
+fn report(port: net.Port, requests: Str) { send_changes(port, gateway_token, requests) }
+
+fn decide(port: net.Port, command: Str, serials: [Text]) {
+  send_changes(port, engineer_token, serials.map(serial => "{command} {serial}\n").join(""))
 }
 
 fn ask(port: net.Port, query: Str) -> List<Text> {
@@ -85,6 +91,19 @@ fn largest_unit_reports() -> Text {
   requests
 }
 
+// The largest unit, and every unit with a pump from the bad batch.
+fn units_to_exclude() -> List<Text> {
+  var serials: List<Text> = [longest_name(0)]
+  for n in 7..=max_hours by 101 { serials.push("W{n}") }
+  serials
+}
+
+fn check_exclusions(port: net.Port) {
+  listed = ask(port, "EXCLUDED").map(row => "{row.cut(' ').0}")
+  if listed != units_to_exclude().sorted() { panic("the wrong units are excluded") }
+  if ask(port, "MARKETS") != ["belt DE 1", "pump DE 100"] { panic("an excluded unit still counts") }
+}
+
 fn start_server(port: net.Port) -> exec.Child {
   program = Env.get("PROGRAM") else panic("PROGRAM isn't set")
   command = exec.any_program(program, ["--listen", "127.0.0.1:{port}", "--tokens", "tokens"])
@@ -110,9 +129,14 @@ fn main() {
   _ = tasks.map_index(gateways, gateway => report(port, fleet_reports(gateway)))
   check_fleet(port)
   report(port, largest_unit_reports())
+  decide(port, "EXCLUDE", units_to_exclude())
+  check_exclusions(port)
   stop_server(server)
 
   restarted = start_server(port)
+  check_exclusions(port)
+  decide(port, "INCLUDE", units_to_exclude())
+  if ask(port, "MARKETS").size != 34 { panic("the largest unit's kinds didn't come back") }
   _ = tasks.map_index(engineers, _ => check_fleet(port))
   if ask(port, "SHOW {longest_name(0)}").size != 3_200 { panic("the largest unit lost a part") }
   stop_server(restarted)
