@@ -45,6 +45,13 @@ fn answer_all(edit state: State, reports: [Report]) -> List<Text> {
 
   claim state.includes(old state)
 
+  // Nor does any exclude a unit or bring one back.
+  claim every serial: Name {
+    if (old state).row(serial) is some(known) {
+      state.row(serial) is some(unit) and unit.excluded_by == known.excluded_by
+    }
+  }
+
   var replies = List<Text>()
   for done, report in reports {
     invariant replies.size == done and state.includes(old state)

@@ -179,11 +179,27 @@ pub data Exclusion { serial: Name, market: Name, by: Text }
 
 // In order of serial number.
 pub fn State.exclusions(self) -> List<Exclusion> {
-  @units.all_with_key(it => it.excluded, excluded_key).map(row => row.read(unit => Exclusion {
-    serial: row.key(),
-    market: unit.market,
-    by: unit.excluded_by else panic("only an excluded unit has this key"),
-  }))
+  // Each excluded unit is listed just once, with its market and its engineer, and no other is.
+  claim result.all_distinct(exclusion => exclusion.serial)
+  claim every exclusion in result {
+    @row(exclusion.serial) is some(unit)
+      and unit.market == exclusion.market
+      and unit.excluded_by == exclusion.by
+  }
+
+  claim every serial: Name {
+    if @row(serial) is some(unit) and unit.is_excluded() {
+      any exclusion in result { exclusion.serial == serial }
+    }
+  }
+
+  serials = @units.all_with_key(it => it.excluded, excluded_key).keys()
+  serials.map(serial => @exclusion_of(serial) else panic("only an excluded unit has this key"))
+}
+
+fn State.exclusion_of(self, serial: Name) -> Exclusion? {
+  (market, by) = try @units.read(serial, unit => (unit.market, unit.excluded_by))
+  Exclusion { serial, market, by: try by }
 }
 
 // A life for each part of this kind, market and batch, found by looking at every unit that isn't
@@ -194,6 +210,20 @@ pub spec fn State.lives_of(self, group: Group, batch: Name) -> [Life] {
 
 spec fn Group.lives_in(self, unit: Unit, batch: Name) -> [Life] {
   if unit.market == @market and not unit.is_excluded() { unit.lives_of(@kind, batch) } else { [] }
+}
+
+// The parts behind every query are the same as if the excluded units had never been reported.
+pub proof fn excluded_is_as_if_unreported(state: State, without: State, group: Group, batch: Name) {
+  require without.units.entries()
+    == state.units.entries().filter(entry => entry.1.excluded_by is none)
+
+  claim state.lives_of(group, batch) == without.lives_of(group, batch)
+
+  filter_flat_map(
+    state.units.entries(),
+    entry => entry.1.excluded_by is none,
+    entry => group.lives_in(entry.1, batch),
+  )
 }
 
 pub fn State.lives(self, group: Group, batch: Name) -> List<Life> {

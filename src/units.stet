@@ -69,11 +69,7 @@ pub fn Unit.new(market: Name, originals: [Original]) -> Unit {
   Unit { market, slots: by_kind.map(original => Slot(original.kind, original.batch)) }
 }
 
-pub fn Unit.is_excluded(self) -> Bool {
-  claim result == (@excluded_by is not none)
-
-  @excluded_by is not none
-}
+pub fn Unit.is_excluded(self) -> Bool { @excluded_by is not none }
 
 // The same unit, but excluded by this engineer, or by none.
 pub spec fn Unit.with_exclusion(self, by: Text?) -> Unit { Unit { ..self, excluded_by: by } }
@@ -198,6 +194,11 @@ pub fn Unit.after(self, at: Hours, event: Event) -> Unit? {
   var unit = copy self
   unit.record(at, event) catch _ { return none }
   unit
+}
+
+// A report gets the same answer and has the same effect, whether or not its unit is excluded.
+pub proof fn reports_ignore_exclusion(unit: Unit, by: Text?, at: Hours, event: Event) {
+  claim unit.with_exclusion(by).after(at, event) == unit.after(at, event)?.with_exclusion(by)
 }
 
 fn Unit.find_slot(self, kind: Name) -> Int {
