@@ -21,7 +21,13 @@ type BatchKey = (Name, Name, Name)
 // The excluded units all share one key, so a walk finds them in order of serial number.
 const excluded_key = 0
 
-data UnitIndexes { batch: store.Index<BatchKey>, excluded: store.Index<Int> }
+// No query reads `excluded_batch`. Indexing is most of a report's work, so without it a gateway
+// could tell an excluded unit by how quickly its reports are answered.
+data UnitIndexes {
+  batch: store.Index<BatchKey>,
+  excluded_batch: store.Index<BatchKey>,
+  excluded: store.Index<Int>,
+}
 
 UnitIndexes is store.Indexes<Name, Unit> {
   fn add_keys(edit self, _serial: Name, unit: Unit) {
@@ -35,24 +41,34 @@ UnitIndexes is store.Indexes<Name, Unit> {
         == ((old @excluded).has(key) or (key == excluded_key and unit.is_excluded()))
     }
 
-    if unit.is_excluded() { return @excluded.add(excluded_key) }
-    for done, slot in unit.slots {
-      // The index has gained the keys of the slots so far, and then those of this one's parts so
-      // far.
+    if unit.is_excluded() {
+      @excluded.add(excluded_key)
+      add_batch_keys(edit @excluded_batch, unit)
+    } else {
+      add_batch_keys(edit @batch, unit)
+    }
+  }
+}
+
+fn add_batch_keys(edit index: store.Index<BatchKey>, unit: Unit) {
+  claim every key: BatchKey {
+    index.has(key) == ((old index).has(key) or is_key_of(key, unit.market, unit.slots))
+  }
+
+  for done, slot in unit.slots {
+    // The index has gained the keys of the slots so far, and then those of this one's parts so far.
+    invariant every key: BatchKey {
+      index.has(key) == ((old index).has(key) or is_key_of(key, unit.market, unit.slots[..done]))
+    }
+
+    spec earlier = index
+    for added, part in slot.parts {
       invariant every key: BatchKey {
-        @batch.has(key)
-          == ((old @batch).has(key) or is_key_of(key, unit.market, unit.slots[..done]))
+        is_added = any each in slot.parts[..added] { key == (slot.kind, unit.market, each.batch) }
+        index.has(key) == (earlier.has(key) or is_added)
       }
 
-      spec earlier = @batch
-      for added, part in slot.parts {
-        invariant every key: BatchKey {
-          is_added = any each in slot.parts[..added] { key == (slot.kind, unit.market, each.batch) }
-          @batch.has(key) == (earlier.has(key) or is_added)
-        }
-
-        @batch.add((slot.kind, unit.market, part.batch))
-      }
+      index.add((slot.kind, unit.market, part.batch))
     }
   }
 }

@@ -90,3 +90,11 @@ test "none of an excluded unit's parts is found or listed, until it's included" 
   expect state.groups() == [german, french] and state.batches(german) == ["P1", "P2", "P3"]
   expect state.lives(german, "P1").map(life => life.hours) == [50, 70]
 }
+
+test "an excluded unit's parts are still indexed, so that its reports take as long" {
+  var state = State()
+  state.register("W1", unit_after("DE", []))
+  state.exclude("W1", "ann")
+  state.record("W1", 50, :replacement("pump", 1, "P2"))
+  expect state.units.count_by(it => it.excluded_batch, ("pump", "DE", each("P1", "P2"))) == 1
+}
