@@ -1,7 +1,11 @@
 # Notes
 
 ## Open questions
-None.
+- **Must a gateway learn nothing of exclusions even by timing its replies?** We assume that it's
+  enough for the replies to be the same, and for a report to do the same work on any unit. That
+  isn't constant time: in one trial on a million units, a report on the only excluded one took 6
+  microseconds, and 8 to 11 while it counted. A gateway that times many reports could notice that.
+  Hiding it would mean holding every reply for a fixed time.
 
 ## Rules that must always hold
 1. Silence is never counted as a failure, or as further healthy running.
@@ -28,7 +32,8 @@ None.
   the highest reading of a meter.
 - Any engineer may include a unit, whoever excluded it. Nothing is then kept of the exclusion.
 - An exclusion keeps its engineer's name, even once that name has left the tokens file.
-- Data that was saved before there were exclusions opens with no unit excluded.
+- Data that was saved before there were exclusions opens with no unit excluded. A version from
+  before then won't start on data that has an exclusion in it.
 - An accepted `FAIL` or `REPLACE` is also a reading of the meter, so the unit's other parts count as
   observed until then.
 - A unit that has reported no hours is at risk at age zero only.

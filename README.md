@@ -85,6 +85,7 @@ An answer is `OK`, the number of rows and the names of the columns, and then a l
 | `COMPARE kind market batch batch` | Two batches against just each other |
 | `CURVE kind market batch [hours …]` | The curve at those ages, or else at zero, each failure and its end |
 | `SHOW serial` | Each part that a unit has had, its own hours, and how it was last seen |
+| `EXCLUDED` | The units that are set aside, in order of serial, with each one's market and who excluded it |
 
 | Column of a curve | Meaning |
 |-|-|
@@ -108,6 +109,26 @@ failures. `evidence` allows for testing many batches at once, but not for asking
 hidden by a worse one, which `COMPARE` will show. But `COMPARE` allows for just its own two rows, so
 it overstates the evidence if you picked the pair for being a ranking's best and worst.
 
+### When a unit's reports are wrong
+
+Nobody may rewrite a report, but an engineer can take its whole unit out of the figures.
+
+| Command | Meaning |
+|-|-|
+| `EXCLUDE serial` | `CURVE`, `RANK`, `COMPARE` and `MARKETS` answer as if the unit had never been reported |
+| `INCLUDE serial` | It counts again, with all that has been reported about it, even meanwhile |
+
+`OK` means that the change is on disk, and after `ERR down` it may or may not be. Repeating either
+command changes nothing, so `EXCLUDED` names the engineer whose `EXCLUDE` took effect. An unknown
+serial gets `ERR no_unit`.
+
+`SHOW` still shows an excluded unit, and its reports are accepted, refused and saved as usual. None
+of them brings it back. To have the machine count again, a gateway can report its true history under
+a new serial. Then leave the old one excluded, or the machine counts twice.
+
+**Exclude a unit only because its reports are wrong.** Excluding units just because they failed
+makes a batch look better than it is.
+
 ## Limits
 
 - **Hours mustn't lag behind failures,** or a good young batch is accused. Reports carry no dates,
@@ -122,7 +143,7 @@ it overstates the evidence if you picked the pair for being a ranking's best and
 - **Every gateway is trusted with every unit.** Tokens are read only when the server starts, so to
   withdraw one, take it out of the file and restart.
 - **The fleet must fit in memory,** with room left for queries. A million units of three parts take
-  about 150 MB.
+  about 160 MB.
 - **Engineers share four turns** to run queries, and one engineer can take them all.
 
 ## What's proved, and what's tested
@@ -134,7 +155,7 @@ from. They take the store's word for what its tables and indexes do.
 
 Reports:
 - A part counts as failed only if a report named it as failed. Its hours stop at its failure, its
-  removal or its unit's highest reading, and only reports change the data.
+  removal or its unit's highest reading, and only reports change what's known of it.
 - A replacement starts at zero hours in its own batch, and shares no hours with the part before it.
 - A report is accepted just if its unit and part are known, it contradicts nothing and it's within
   the limits. It's then stored under its serial number, and changes no other unit or kind of part.
@@ -146,8 +167,9 @@ Reports:
   rejected for its order, unless the part that it names isn't known yet.
 
 Queries:
-- The parts behind `CURVE`, `RANK` and `COMPARE` are each stored part of that kind, market and batch
-  exactly once, and no other.
+- The parts behind `CURVE`, `RANK` and `COMPARE` are each part of that kind, market and batch in the
+  units that aren't excluded, exactly once, and no other. They're the same as if the excluded units
+  had never been stored.
 - A curve's `at_risk` and `failed` are exact at every age, and it gives a survival wherever some
   part is at risk. Past that, survival is 0 if the oldest parts all failed, and otherwise unknown.
 - The log-rank test is given the parts of one kind in one market, and in `COMPARE` just those of the
@@ -159,15 +181,25 @@ Queries:
 - `CURVE` and `COMPARE` are refused only if a batch has no parts, or both batches are the same,
   unless the server is busy or short of memory.
 
+Exclusions:
+- `EXCLUDE` and `INCLUDE` are accepted just if the unit is known, and are only answered `OK` once
+  the store says that it has saved the change. They set or clear that unit's exclusion, keep the
+  first engineer's name, and change nothing else.
+- No report excludes a stored unit or brings one back. A `HOURS`, `FAIL` or `REPLACE` is accepted
+  or refused alike, and has the same effect, whether or not its unit is excluded.
+- `EXCLUDED` has each excluded unit once, with its market and its engineer, and no other.
+
 Connections:
 - A connection saves reports only if it signed in as a gateway, and runs queries only if it signed
-  in as an engineer.
+  in as an engineer. It excludes or includes only as an engineer, in the name that it signed in
+  with.
 - Each reply has gone out before the connection's next save or query starts.
 
 ### Checked as it runs
 
 - At every `RANK` and `MARKETS`: the list of markets or batches skips none and repeats none. Given
-  that check, it's proved that a ranking has one row for each batch in each market.
+  that check, it's proved that a ranking has one row for each batch in each market, counting just
+  the units that aren't excluded.
 - At every save, as well as proved: no unit, failure or replacement is dropped or rewritten, and no
   meter goes back.
 
@@ -178,9 +210,13 @@ Connections:
 - Parsing requests, gathering reports into saves, passing each query to the code that answers it,
   and printing the answers.
 - That `RANK` answers whenever there are parts, the order of its rows, that no `*` row is repeated,
-  the ages that `CURVE` chooses, and the rows of `SHOW` and `MARKETS`. Drawn fleets with several
-  markets, kinds and replacements are reported in any order, and every query's answer is compared
-  with a model's.
-- Matching a token to its role, and that refusing a token or a gateway's query reveals nothing.
-- That acknowledged reports survive crashes, power failures and a full disk, and that reports which
-  several gateways send at once all count.
+  the ages that `CURVE` chooses, the rows of `SHOW` and `MARKETS`, and the order of `EXCLUDED`.
+  Drawn fleets with several markets, kinds and replacements are reported in any order while units
+  are excluded and included, and every query's answer is compared with a model's.
+- That whole answers are, word for word, as if excluded units had never been reported, and as if
+  included ones had never been excluded.
+- Matching a token to its name and role, and that refusing a token or a gateway's query, `EXCLUDE`
+  or `INCLUDE` reveals nothing.
+- That acknowledged reports, exclusions and inclusions survive crashes, power failures and a full
+  disk, and that those which several clients send at once all count.
+- That data from before there were exclusions opens with no unit excluded.
