@@ -1,11 +1,7 @@
 # Notes
 
 ## Open questions
-- **Must a gateway learn nothing of exclusions even by timing its replies?** We assume that it's
-  enough for the replies to be the same, and for a report to do the same work on any unit. That
-  isn't constant time: in one trial on a million units, a report on the only excluded one took 6
-  microseconds, and 8 to 11 while it counted. A gateway that times many reports could notice that.
-  Hiding it would mean holding every reply for a fixed time.
+None.
 
 ## Rules that must always hold
 1. Silence is never counted as a failure, or as further healthy running.
@@ -20,7 +16,13 @@
    across any crash.
 9. Excluding loses nothing: once the unit is included, every answer is as if it had never been
    excluded.
-10. Only engineers can exclude or include, and a gateway learns nothing of which units are excluded.
+10. Only engineers can exclude or include, and a gateway's replies say nothing of which units are
+    excluded.
+11. In `SCREEN`, the parts of a batch that isn't approved never affect another batch's counts,
+    `expected`, `ratio` or `p`.
+12. With `upto`, what becomes of a part past that age changes no figure.
+13. Only an engineer can change what's approved, and an acknowledged change survives any crash.
+14. Approvals change no answer but those of `SCREEN` and `APPROVED`.
 
 ## Other rules
 - Names are compared exactly, so `DE` and `de` are different markets.
@@ -31,9 +33,15 @@
 - Nobody may rewrite a report. The first account of a failure or a replacement stands, and so does
   the highest reading of a meter.
 - Any engineer may include a unit, whoever excluded it. Nothing is then kept of the exclusion.
-- An exclusion keeps its engineer's name, even once that name has left the tokens file.
+- Any engineer may unapprove a batch, whoever approved it. Nothing is then kept of the approval.
+- An exclusion or an approval keeps its engineer's name, even once that has left the tokens file.
 - Data that was saved before there were exclusions opens with no unit excluded. A version from
   before then won't start on data that has an exclusion in it.
+- Data that was saved before there were approvals opens with its exclusions, and nothing approved.
+- Rule 12 is about each part's own life. A replacement still counts from its own zero hours, even if
+  the part before it was older than `upto`, and a report on a part that's older is still a reading
+  of the meter for the unit's other parts.
+- `upto=hours` isn't counted as an argument, so `RANK upto=100` gets `ERR args`.
 - An accepted `FAIL` or `REPLACE` is also a reading of the meter, so the unit's other parts count as
   observed until then.
 - A unit that has reported no hours is at risk at age zero only.

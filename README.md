@@ -142,6 +142,8 @@ makes a batch look better than it is.
   the unit off looks better than it is.
 - **Every gateway is trusted with every unit.** Tokens are read only when the server starts, so to
   withdraw one, take it out of the file and restart.
+- **A gateway that times its replies might tell which units are excluded.** The replies themselves
+  are the same, but they needn't take exactly as long.
 - **The fleet must fit in memory,** with room left for queries. A million units of three parts take
   about 160 MB.
 - **Engineers share four turns** to run queries, and one engineer can take them all.
