@@ -14,6 +14,14 @@ pub data Part { batch: Name, fitted_at: Hours, status: Status = :running }
 // All that the statistics know of a part. If it hasn't failed, nothing is known after `hours`.
 pub data Life { hours: Hours, has_failed: Bool }
 
+// The life as it was known at this age. A failure at exactly that age counts.
+pub fn Life.upto(self, age: Hours) -> Life {
+  claim result.hours == min(@hours, age)
+  claim result.has_failed == (@has_failed and @hours <= age)
+
+  if @hours > age { Life { hours: age, has_failed: false } } else { self }
+}
+
 pub fn Status.observed_until(self, meter: Hours) -> Hours {
   match self {
     :running => meter

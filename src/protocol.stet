@@ -3,7 +3,7 @@ import ./rejection { Rejection }
 import ./slots { PartNumber }
 import ./state { Group }
 import ./units { Event, Original, Unit }
-import ./values { Hours, Name }
+import ./values { Hours, max_hours, Name }
 
 pub type Request = report(Report) | query(Query) | decision(Decision) | quit
 
@@ -14,9 +14,9 @@ pub type Report = register(serial: Name, unit: Unit) | record(serial: Name, at: 
 pub type Query =
   | show(serial: Name)
   | curve(group: Group, batch: Name, ages: List<Hours>)
-  | rank_market(group: Group)
-  | rank_kind(kind: Name)
-  | compare(group: Group, first: Name, second: Name)
+  | rank_market(group: Group, upto: Hours)
+  | rank_kind(kind: Name, upto: Hours)
+  | compare(group: Group, first: Name, second: Name, upto: Hours)
   | markets
   | excluded
 
@@ -47,10 +47,7 @@ pub fn parse(line: [u8]) -> Request {
     ["SHOW", serial] => :query(:show(parse_name(serial)))
     ["CURVE", kind, market, batch, ..] =>
       :query(:curve(parse_group(kind, market), parse_name(batch), words[4..].map(parse_hours)))
-    ["RANK", kind, market] => :query(:rank_market(parse_group(kind, market)))
-    ["RANK", kind] => :query(:rank_kind(parse_name(kind)))
-    ["COMPARE", kind, market, first, second] =>
-      :query(:compare(parse_group(kind, market), parse_name(first), parse_name(second)))
+    ["RANK" | "COMPARE", ..] => :query(parse_ranking(words))
     ["MARKETS"] => :query(:markets)
     ["EXCLUDED"] => :query(:excluded)
     ["EXCLUDE", serial] => :decision(:exclude(parse_name(serial)))
@@ -62,9 +59,24 @@ pub fn parse(line: [u8]) -> Request {
 }
 
 fn is_command(word: Str) -> Bool {
-  word is "UNIT" | "HOURS" | "FAIL" | "REPLACE" | "SHOW" | "CURVE" | "RANK" | "COMPARE" | "MARKETS"
-    | "EXCLUDED" | "EXCLUDE" | "INCLUDE" | "QUIT"
+  word is "UNIT" | "HOURS" | "FAIL" | "REPLACE" | "SHOW" | "CURVE" | "MARKETS" | "EXCLUDED"
+    | "EXCLUDE" | "INCLUDE" | "QUIT"
 }
+
+// These queries may end with upto=hours, which can't be mistaken for a name.
+fn parse_ranking(words: [Str]) -> Query {
+  upto = words.last()?.strip_prefix("upto=")
+  match if upto is none { words } else { words[..words.size - 1] } {
+    ["RANK", kind, market] => :rank_market(parse_group(kind, market), parse_upto(upto))
+    ["RANK", kind] => :rank_kind(parse_name(kind), parse_upto(upto))
+    ["COMPARE", kind, market, first, second] =>
+      :compare(parse_group(kind, market), parse_name(first), parse_name(second), parse_upto(upto))
+    else => fail Rejection.args
+  }
+}
+
+// No part is older than `max_hours`, so that cuts no life short.
+fn parse_upto(hours: Str?) -> Hours { parse_hours(hours else return max_hours) }
 
 fn parse_record(serial: Str, at: Str, event: Event) -> Request {
   :report(:record(parse_name(serial), parse_hours(at), event))

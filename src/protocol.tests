@@ -37,3 +37,31 @@ test "a decision names just one unit" {
   expect parse("{command}{each("", " W1 W2")}") fails :args
   expect parse("{command} A!") fails :bad_name
 }
+
+test "a ranking may end with an age, which has to be in range" {
+  query = each("RANK pump", "RANK pump DE", "COMPARE pump DE A B")
+  expect parse("{query} upto=200000") == parse(query)
+  expect parse("{query} upto=0") != parse(query)
+  expect parse("{query} upto={each("", "200001", "-1", "1.5", "1=1")}") fails :bad_number
+}
+
+test "the age comes last and just once, and stands in for no other argument" {
+  expect parse("RANK pump upto")
+    == :query(:rank_market(Group { kind: "pump", market: "upto" }, 200_000))
+  for line in [
+    "RANK",
+    "RANK upto=5",
+    "COMPARE pump DE A upto=5",
+    "RANK pump DE FR upto=5",
+    "RANK pump upto=5 DE",
+    "MARKETS upto=5",
+  ] {
+    expect parse(line) fails :args
+  }
+
+  for line in ["RANK upto=5 pump", "RANK pump upto=5 upto=6", "RANK pump UPTO=5"] {
+    expect parse(line) fails :bad_name
+  }
+
+  expect parse("CURVE pump DE A upto=5") fails :bad_number
+}

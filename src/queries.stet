@@ -31,10 +31,10 @@ fn run(state: State, query: Query) -> Text {
   match query {
     :show(serial) => unit_table(state.unit(serial))
     :curve(group, batch, ages) => curve_table(curve_points(state, group, batch, ages))
-    :rank_market(group) => ranking_table(rankings.in_market(state, group))
-    :rank_kind(kind) => ranking_table(rankings.in_every_market(state, kind))
-    :compare(group, first, second) =>
-      ranking_table(rankings.head_to_head(state, group, first, second))
+    :rank_market(group, upto) => ranking_table(rankings.in_market(state, group, upto))
+    :rank_kind(kind, upto) => ranking_table(rankings.in_every_market(state, kind, upto))
+    :compare(group, first, second, upto) =>
+      ranking_table(rankings.head_to_head(state, group, first, second, upto))
     :markets => markets_table(state)
     :excluded => exclusions_table(state)
   }

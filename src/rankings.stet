@@ -1,8 +1,9 @@
 // Chooses which batches to compare, and says how strong the evidence against each one is.
 import ./log_rank { Tally }
+import ./parts { Life }
 import ./rejection { Rejection }
 import ./state { Group, State }
-import ./values { Name }
+import ./values { Hours, Name }
 
 // One batch against the others in its market. If `market` is none, it's the sum of that batch's
 // comparisons in each of its markets.
@@ -18,50 +19,80 @@ pub table Evidence | word: Str {
 
 pub data Finding { comparison: Comparison, evidence: Evidence }
 
+// A batch's parts as they were known at the age `upto`.
+spec fn lives_upto(state: State, group: Group, batch: Name, upto: Hours) -> [Life] {
+  state.lives_of(group, batch).map(life => life.upto(upto))
+}
+
+fn read_lives(state: State, group: Group, batch: Name, upto: Hours) -> List<Life> {
+  claim fails == state.lives_of(group, batch).is_empty()
+  claim if succeeds { result == lives_upto(state, group, batch, upto) }
+
+  state.lives(group, batch).map(life => life.upto(upto))
+}
+
 // Whether this has the counts of one of these batches against the others, from just one group.
-pub spec fn Comparison.is_fair(self, state: State, group: Group, batches: [Name]) -> Bool {
-  own = state.lives_of(group, @batch)
+pub spec fn Comparison.is_fair(
+  self,
+  state: State,
+  group: Group,
+  batches: [Name],
+  upto: Hours,
+) -> Bool {
+  own = lives_upto(state, group, @batch, upto)
   @market == group.market
     and batches.has(@batch)
     and @parts == own.size
     and @parts > 0
     and @failed == own.count(life => life.has_failed)
-    and @tally.has_counts_of(own, batches.map(batch => state.lives_of(group, batch)))
+    and @tally.has_counts_of(own, batches.map(batch => lives_upto(state, group, batch, upto)))
 }
 
 // Whether there's a fair row for each of these batches, and no other row.
-pub spec fn is_ranking(findings: [Finding], state: State, group: Group, batches: [Name]) -> Bool {
+pub spec fn is_ranking(
+  findings: [Finding],
+  state: State,
+  group: Group,
+  batches: [Name],
+  upto: Hours,
+) -> Bool {
   batches.all_distinct(batch => batch)
     and findings.size == batches.size
     and (every batch in batches {
       any finding in findings { finding.comparison.batch == batch }
     })
-    and every finding in findings { finding.comparison.is_fair(state, group, batches) }
+    and every finding in findings { finding.comparison.is_fair(state, group, batches, upto) }
 }
 
-pub fn in_market(state: State, group: Group) -> List<Finding> {
-  claim if succeeds { is_ranking(result, state, group, state.batches(group)) }
+pub fn in_market(state: State, group: Group, upto: Hours) -> List<Finding> {
+  claim if succeeds { is_ranking(result, state, group, state.batches(group), upto) }
 
-  rank(compare(state, group, state.batches(group)))
+  rank(compare(state, group, state.batches(group), upto))
 }
 
 // Leaves out the market's other batches, since one that's very bad can hide another that's poor.
-pub fn head_to_head(state: State, group: Group, first: Name, second: Name) -> List<Finding> {
-  claim if succeeds { is_ranking(result, state, group, [first, second]) }
+pub fn head_to_head(
+  state: State,
+  group: Group,
+  first: Name,
+  second: Name,
+  upto: Hours,
+) -> List<Finding> {
+  claim if succeeds { is_ranking(result, state, group, [first, second], upto) }
   claim succeeds
     == (first != second
       and not state.lives_of(group, first).is_empty()
       and not state.lives_of(group, second).is_empty())
 
   if first == second { fail Rejection.same }
-  rank(compare(state, group, [first, second]))
+  rank(compare(state, group, [first, second], upto))
 }
 
 // A bad batch that was spread thinly may not stand out in any one market, so each batch that went
 // to several also has its evidence added up.
-pub fn in_every_market(state: State, kind: Name) -> List<Finding> {
+pub fn in_every_market(state: State, kind: Name, upto: Hours) -> List<Finding> {
   // The rows are those of the separate markets, once each, and sums of those.
-  claim if succeeds and compare_in_each_market(state, kind) returns separate {
+  claim if succeeds and compare_in_each_market(state, kind, upto) returns separate {
     result.map(finding => finding.comparison).count(row => row.market is not none) == separate.size
       and (every comparison in separate {
         any finding in result { identical(finding.comparison, comparison) }
@@ -73,20 +104,20 @@ pub fn in_every_market(state: State, kind: Name) -> List<Finding> {
   }
 
   // Every batch that went to several markets has its sum.
-  claim if succeeds and compare_in_each_market(state, kind) returns separate {
+  claim if succeeds and compare_in_each_market(state, kind, upto) returns separate {
     has_every_sum(result.map(finding => finding.comparison), separate)
   }
 
-  separate = compare_in_each_market(state, kind)
+  separate = compare_in_each_market(state, kind, upto)
   combined = combine_by_batch(separate)
   prove separate.count(row => row.market is not none) == separate.size
   prove combined.count(row => row.market is not none) == 0
   rank(separate + combined)
 }
 
-fn compare_in_each_market(state: State, kind: Name) -> List<Comparison> {
+fn compare_in_each_market(state: State, kind: Name, upto: Hours) -> List<Comparison> {
   claim if succeeds {
-    every comparison in result { comparison.is_fair_in_its_market(state, kind) }
+    every comparison in result { comparison.is_fair_in_its_market(state, kind, upto) }
   }
 
   claim if succeeds {
@@ -119,16 +150,16 @@ fn compare_in_each_market(state: State, kind: Name) -> List<Comparison> {
     }
 
     if group.kind == kind {
-      comparisons.append(compare(state, group, state.batches(group)))
+      comparisons.append(compare(state, group, state.batches(group), upto))
     }
   }
 
   comparisons
 }
 
-spec fn Comparison.is_fair_in_its_market(self, state: State, kind: Name) -> Bool {
+spec fn Comparison.is_fair_in_its_market(self, state: State, kind: Name, upto: Hours) -> Bool {
   @market is some(market)
-    and @is_fair(state, Group { kind, market }, state.batches(Group { kind, market }))
+    and @is_fair(state, Group { kind, market }, state.batches(Group { kind, market }), upto)
 }
 
 spec fn has_row(comparisons: [Comparison], group: Group, batch: Name) -> Bool {
@@ -186,11 +217,11 @@ fn combine(batch: Name, markets: [Comparison]) -> Comparison {
 }
 
 // Every comparison is made here, and of just one group's parts.
-fn compare(state: State, group: Group, batches: [Name]) -> List<Comparison> {
+fn compare(state: State, group: Group, batches: [Name], upto: Hours) -> List<Comparison> {
   claim succeeds == every batch in batches { not state.lives_of(group, batch).is_empty() }
   claim if succeeds {
     result.size == batches.size and every i, comparison in result {
-      comparison.batch == batches[i] and comparison.is_fair(state, group, batches)
+      comparison.batch == batches[i] and comparison.is_fair(state, group, batches, upto)
     }
   }
 
@@ -198,12 +229,12 @@ fn compare(state: State, group: Group, batches: [Name]) -> List<Comparison> {
   claim if succeeds {
     identical(
       result.map(comparison => comparison.tally),
-      log_rank.compare(batches.map(batch => state.lives_of(group, batch))),
+      log_rank.compare(batches.map(batch => lives_upto(state, group, batch, upto))),
     )
   }
 
-  lives = batches.map(batch => state.lives(group, batch))
-  prove lives == batches.map(batch => state.lives_of(group, batch))
+  lives = batches.map(batch => read_lives(state, group, batch, upto))
+  prove lives == batches.map(batch => lives_upto(state, group, batch, upto))
   tallies = log_rank.compare(lives)
   List.filled_by(batches.size, i => Comparison {
     market: group.market,

@@ -110,6 +110,39 @@ test "comparing two batches shows a poor one that a worse one hides" {
   expect reply_to(state, "COMPARE pump DE good good") == Rejection.same.reply()
 }
 
+test "a batch that fails young is caught by upto, though its later life is good" {
+  var state = State()
+  ship(edit state, "DE", "early", lives(List.filled(66, 100), List.filled(1_934, 5_000)))
+  failures: List<Hours> = List.filled(32, 100) + List.filled(400, 4_000)
+  ship(edit state, "DE", "usual", lives(failures, List.filled(3_568, 5_000)))
+  expect verdicts(state, "RANK pump DE") == ["DE usual strong", "DE early none"]
+  expect verdicts(state, "RANK pump DE upto=100") == ["DE early strong", "DE usual none"]
+  expect verdicts(state, "RANK pump DE upto=99") == ["DE early untested", "DE usual untested"]
+}
+
+type Age = Int where 0 <= it <= 6  // With so few, ties are common.
+type Batch = a | b | c
+
+// Each pump has a batch and a life, and then another fate that it could have had past `upto`.
+test "what becomes of a part past upto changes no answer" (
+  upto: Age,
+  drawn: List<(Batch, Age, Bool, Age, Bool)>,
+) {
+  var state = State(), other = State()
+  for batch in Batch.all {
+    own = drawn.filter(pump => pump.0 == batch)
+    ship(edit state, "DE", batch.name, own.map(pump => Life { hours: pump.1, has_failed: pump.2 }))
+    ship(edit other, "DE", batch.name, own.map(((_, hours, has_failed, more, fails_later)) => {
+      if hours < upto or (hours == upto and has_failed) { return Life { hours, has_failed } }
+      Life { hours: upto + more, has_failed: more > 0 and fails_later }
+    }))
+  }
+
+  for query in ["RANK pump", "RANK pump DE", "COMPARE pump DE a b"] {
+    expect reply_to(state, "{query} upto={upto}") == reply_to(other, "{query} upto={upto}")
+  }
+}
+
 test "batches that can't be tested don't weaken the evidence against one that can" {
   var state = State()
   ship(edit state, "DE", "good", pumps(1, 50))
@@ -294,20 +327,35 @@ fn expect_ranking(state: State, query: Str, rows: [ModelRow]) {
   expect left == []
 }
 
+// In half of the runs, this gives the word that ends a query, and the parts as they were at its
+// age.
+fn draw_upto(edit rng: random.Rng, take parts: List<ModelPart>) -> (Text, List<ModelPart>) {
+  if rng.below(2) == 0 { return ("", parts) }
+  age = rng.below(8)
+  for edit part in parts {
+    if part.hours_reported > age {
+      part = ModelPart { ..part, hours_run: age, hours_reported: age, is_broken: false }
+    }
+  }
+
+  ("upto={age}", parts)
+}
+
 test "RANK and COMPARE print what the model works out for a drawn fleet" (seed: u64) {
   var rng = random.new(seed)
   var fleet = fleets.draw(edit rng)
   state = fleet.delivered_in_any_order(edit rng)
+  (upto, counted) = draw_upto(edit rng, fleet.counted_parts())
   for kind in fleets.kinds {
-    of_kind = fleet.counted_parts().filter(part => part.kind == kind)
-    expect_ranking(state, "RANK {kind}", model_rows_in_every_market(of_kind))
+    of_kind = counted.filter(part => part.kind == kind)
+    expect_ranking(state, "RANK {kind} {upto}", model_rows_in_every_market(of_kind))
     for market in fleets.markets {
       parts = of_kind.filter(part => part.market == market)
-      expect_ranking(state, "RANK {kind} {market}", model_rows(parts))
+      expect_ranking(state, "RANK {kind} {market} {upto}", model_rows(parts))
       for first in fleets.batches {
         for second in fleets.batches.filter(batch => batch != first) {
           pair = model_rows(parts.filter(part => part.batch == first or part.batch == second))
-          query: Text = "COMPARE {kind} {market} {first} {second}"
+          query: Text = "COMPARE {kind} {market} {first} {second} {upto}"
           expect_ranking(state, query, if pair.size == 2 { pair } else { [] })
         }
       }

@@ -9,5 +9,7 @@ fn is_name(text: Str) -> Bool {
     and text.bytes.all(c => c is 'a'..='z' | 'A'..='Z' | '0'..='9' | '-' | '_' | '.' | '/')
 }
 
-// A reading of a unit's hour meter, or a part's age. The limit is over 22 years of nonstop running.
-pub type Hours = Int where 0 <= it <= 200_000
+pub const max_hours = 200_000  // This is over 22 years of nonstop running.
+
+// A reading of a unit's hour meter, or a part's age.
+pub type Hours = Int where 0 <= it <= max_hours
