@@ -1,4 +1,4 @@
-// Carries out engineers' decisions to set a unit aside, or to count it again.
+// Carries out engineers' decisions on which units are set aside, and which batches are approved.
 import server/rules
 import server/saved_state
 import ./protocol { Decision }
@@ -30,26 +30,34 @@ pub fn save(decision: Decision, by: Str) -> Text {
 }
 
 pub fn answer(edit state: State, decision: Decision, by: Str) -> Text {
-  spec named = match decision {
-    :exclude(serial) | :include(serial) => serial
+  // A decision on a unit is accepted just if that's known, and then it has taken effect.
+  claim if decision is :exclude(named) | :include(named) {
+    (result == "OK\n") == ((old state).row(named) is not none)
   }
 
-  // A decision is accepted just if its unit is known, and then it has taken effect.
-  claim (result == "OK\n") == ((old state).row(named) is not none)
-  claim if (old state).row(named) is some(known) {
-    state.row(named) is some(unit) and match decision {
-      :exclude(_) => unit.excluded_by == (known.excluded_by else by)
-      :include(_) => unit.excluded_by is none
+  claim if decision is :exclude(named) and (old state).row(named) is some(known) {
+    state.row(named) is some(unit) and unit.excluded_by == (known.excluded_by else by)
+  }
+
+  claim if decision is :include(named) and (old state).row(named) is not none {
+    state.row(named) is some(unit) and unit.excluded_by is none
+  }
+
+  // No decision adds, drops or alters anything that was reported, or touches a unit it doesn't
+  // name.
+  claim every serial: Name {
+    if decision == :exclude(serial) or decision == :include(serial) {
+      state.row(serial)?.with_exclusion(none) == (old state).row(serial)?.with_exclusion(none)
+    } else {
+      state.row(serial) == (old state).row(serial)
     }
   }
-
-  // It never adds, drops or alters anything that was reported, and it touches no other unit.
-  claim state.row(named)?.with_exclusion(none) == (old state).row(named)?.with_exclusion(none)
-  claim every other: Name { other == named or state.row(other) == (old state).row(other) }
 
   match decision {
     :exclude(serial) => state.exclude(serial, by)
     :include(serial) => state.include(serial)
+    :approve(kind, batch) => state.approve(kind, batch, by)
+    :unapprove(kind, batch) => state.unapprove(kind, batch)
   } catch rejection {
     return rejection.reply()
   }

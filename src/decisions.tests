@@ -75,3 +75,56 @@ test "excluded units are as if never reported, and included ones as if never exc
   expect_same_figures(state, fleet.delivered_in_order())
   expect ask(state, "EXCLUDED") == []
 }
+
+// ## Approvals
+
+test "an approval keeps the name of the engineer whose APPROVE took effect" {
+  var state = state_after(["UNIT W1 DE pump=P1"])
+  steps: List<(Text, Text, Text)> = [
+    ("UNAPPROVE", "ann", ""),
+    ("APPROVE", "ann", "pump P1 ann"),
+    ("APPROVE", "bob", "pump P1 ann"),
+    ("UNAPPROVE", "bob", ""),
+    ("APPROVE", "bob", "pump P1 bob"),
+  ]
+  for (command, by, listed) in steps {
+    expect decide(edit state, "{command} pump P1", by) == "OK\n"
+    expect ask(state, "APPROVED").join(", ") == listed
+  }
+}
+
+test "a batch that no unit has had is refused, and isn't remembered" {
+  var state = state_after(["UNIT W1 DE pump=P10 pump2=P1 motor=P1"])
+  expect decide(edit state, "{each("APPROVE", "UNAPPROVE")} pump P1") == Rejection.no_data.reply()
+  expect tell(edit state, "UNIT W2 DE pump=P1") == "OK\n"
+  expect reply_to(state, "APPROVED") == "OK 0 kind batch by\n"
+}
+
+test "a batch can be approved whichever market it's in, even as an excluded unit's replacement" {
+  markets = ["D", "DE", "DE2", "de"]
+  var state = State()
+  for market in markets {
+    expect tell(edit state, "UNIT {market} {market} pump=A") == "OK\n"
+  }
+
+  serial = each(markets)
+  expect tell(edit state, "REPLACE {serial} 5 pump 1 B") == "OK\n"
+  if each(false, true) {
+    for market in markets { expect decide(edit state, "EXCLUDE {market}") == "OK\n" }
+  }
+
+  expect decide(edit state, "{each("APPROVE", "UNAPPROVE")} pump B") == "OK\n"
+}
+
+test "APPROVED is in order of kind and then batch, even if one name begins with another" {
+  names = ["B", "B-", "B1", "B10", "B2", "B_", "b"]
+  var state = State()
+  for kind in reverse names {
+    for batch in reverse names {
+      expect tell(edit state, "UNIT {kind}/{batch} DE {kind}={batch}") == "OK\n"
+      expect decide(edit state, "APPROVE {kind} {batch}") == "OK\n"
+    }
+  }
+
+  expect ask(state, "APPROVED") == names.flat_map(kind => names.map(batch => "{kind} {batch} ann"))
+}

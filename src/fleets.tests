@@ -36,12 +36,14 @@ data Machine { market: Text, announced_by: Size, meter: Int = 0 }
 // `needs` has the positions of the messages that announce its unit and the part that it names.
 pub data Message { line: Text, needs: List<Size> = [] }
 
-// `excluded` has each machine that's set aside, and the engineer who did that.
+// `excluded` has each machine that's set aside, and `approved` each kind and batch that's approved,
+// with the engineer who did that.
 pub type Fleet {
   machines: List<Machine> = [],
   pub readonly parts: List<ModelPart> = [],
   pub readonly sent: List<Message> = [],
   pub readonly excluded: Map<Size, Text> = Map(),
+  pub readonly approved: Map<(Text, Text), Text> = Map(),
 }
 
 pub fn Fleet.new() -> Fleet { Fleet {} }
@@ -147,7 +149,7 @@ pub fn Fleet.delivered_in_order(self) -> State {
 
 // Sends every message in a random order, and again in another, until each has been accepted. One
 // may only be refused, and has to be, while its unit or the part that it names is unknown. In half
-// of the runs, engineers exclude and include units meanwhile.
+// of the runs, engineers exclude and include units meanwhile. In all, they change what's approved.
 pub fn Fleet.delivered_in_any_order(edit self, edit rng: random.Rng) -> State {
   var state = State(), accepted = Set<Text>(), messages = copy @sent
   has_engineers = rng.below(2) == 0
@@ -163,6 +165,7 @@ pub fn Fleet.delivered_in_any_order(edit self, edit rng: random.Rng) -> State {
       expect tell(edit state, message.line) == expected
       if expected == "OK\n" { accepted.add(message.line) }
       if has_engineers and rng.below(4) == 0 { @draw_decision(edit state, accepted, edit rng) }
+      if rng.below(16) == 0 { @draw_approval(edit state, accepted, edit rng) }
     }
   }
 
@@ -181,5 +184,24 @@ fn Fleet.draw_decision(edit self, edit state: State, accepted: Set<Text>, edit r
     @excluded.swap_remove(machine)
   } else if is_known and not @excluded.has(machine) {
     @excluded[machine] = by
+  }
+}
+
+fn Fleet.draw_approval(edit self, edit state: State, accepted: Set<Text>, edit rng: random.Rng) {
+  (kind, batch) = (kinds[rng.below(kinds.size)], draw_batch(edit rng))
+  command = if rng.below(2) == 0 { "APPROVE" } else { "UNAPPROVE" }
+  by = if rng.below(2) == 0 { "ann" } else { "bob" }
+  is_known = @parts.any(
+    part => part.kind == kind
+      and part.batch == batch
+      and accepted.has(@sent[part.announced_by].line)
+  )
+  expected: Text = if is_known { "OK\n" } else { Rejection.no_data.reply() }
+  expect decide(edit state, "{command} {kind} {batch}", by) == expected
+
+  if command == "UNAPPROVE" {
+    @approved.swap_remove((kind, batch))
+  } else if is_known and not @approved.has((kind, batch)) {
+    @approved[(kind, batch)] = by
   }
 }

@@ -11,7 +11,7 @@ pub fn tell(edit state: State, line: Str) -> Text {
   reports.answer(edit state, report)
 }
 
-// Returns the reply to an EXCLUDE or an INCLUDE from this engineer.
+// Returns the reply to a decision from this engineer.
 pub fn decide(edit state: State, line: Str, by: Str = "ann") -> Text {
   :decision(decision) = protocol.parse(line) else panic("this isn't a decision")
   decisions.answer(edit state, decision, by)

@@ -26,6 +26,8 @@ claim never uses state.State.record except [reports.save]
 claim never uses state.State.register except [reports.save]
 claim never uses state.State.exclude except [decisions.save]
 claim never uses state.State.include except [decisions.save]
+claim never uses state.State.approve except [decisions.save]
+claim never uses state.State.unapprove except [decisions.save]
 claim never uses reports.save except [talk.handle_connection]
 claim never uses decisions.save except [talk.handle_connection]
 claim never uses queries.read except [talk.handle_connection]

@@ -19,9 +19,14 @@ pub type Query =
   | compare(group: Group, first: Name, second: Name, upto: Hours)
   | markets
   | excluded
+  | approved
 
-// An engineer's word on whether a unit counts in the figures.
-pub type Decision = exclude(serial: Name) | include(serial: Name)
+// An engineer's word on whether a unit counts in the figures, or a batch is known to be good.
+pub type Decision =
+  | exclude(serial: Name)
+  | include(serial: Name)
+  | approve(kind: Name, batch: Name)
+  | unapprove(kind: Name, batch: Name)
 
 // Returns the token from a connection's first line.
 pub fn parse_sign_in(line: [u8]) -> Text? {
@@ -52,6 +57,9 @@ pub fn parse(line: [u8]) -> Request {
     ["EXCLUDED"] => :query(:excluded)
     ["EXCLUDE", serial] => :decision(:exclude(parse_name(serial)))
     ["INCLUDE", serial] => :decision(:include(parse_name(serial)))
+    ["APPROVED"] => :query(:approved)
+    ["APPROVE", kind, batch] => :decision(:approve(parse_name(kind), parse_name(batch)))
+    ["UNAPPROVE", kind, batch] => :decision(:unapprove(parse_name(kind), parse_name(batch)))
     ["QUIT"] => :quit
     [word, ..] if is_command(word) => fail Rejection.args
     else => fail Rejection.unknown
@@ -60,7 +68,7 @@ pub fn parse(line: [u8]) -> Request {
 
 fn is_command(word: Str) -> Bool {
   word is "UNIT" | "HOURS" | "FAIL" | "REPLACE" | "SHOW" | "CURVE" | "MARKETS" | "EXCLUDED"
-    | "EXCLUDE" | "INCLUDE" | "QUIT"
+    | "EXCLUDE" | "INCLUDE" | "APPROVED" | "APPROVE" | "UNAPPROVE" | "QUIT"
 }
 
 // These queries may end with upto=hours, which can't be mistaken for a name.

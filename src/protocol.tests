@@ -65,3 +65,11 @@ test "the age comes last and just once, and stands in for no other argument" {
 
   expect parse("CURVE pump DE A upto=5") fails :bad_number
 }
+
+test "an approval names just a kind and a batch" {
+  command = each("APPROVE", "UNAPPROVE")
+  expect parse("{command} pump P1") is :decision(_)
+  expect parse("{command}{each("", " pump", " pump DE P1")}") fails :args
+  expect parse("{command} {each("pump P!", "p! P1")}") fails :bad_name
+  expect parse("APPROVED pump") fails :args
+}

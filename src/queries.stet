@@ -37,6 +37,7 @@ fn run(state: State, query: Query) -> Text {
       ranking_table(rankings.head_to_head(state, group, first, second, upto))
     :markets => markets_table(state)
     :excluded => exclusions_table(state)
+    :approved => approvals_table(state)
   }
 }
 
@@ -48,6 +49,11 @@ fn markets_table(state: State) -> Text {
 fn exclusions_table(state: State) -> Text {
   rows = state.exclusions().map(each => "{each.serial} {each.market} {each.by}")
   format_table("serial market by", rows)
+}
+
+fn approvals_table(state: State) -> Text {
+  rows = state.approved().map(each => "{each.kind} {each.batch} {each.by}")
+  format_table("kind batch by", rows)
 }
 
 fn unit_table(unit: Unit) -> Text {

@@ -120,6 +120,11 @@ fn expect_exclusions_match(state: State, fleet: Fleet) {
   expect ask(state, "EXCLUDED") == Set.of(rows).keys().sorted()
 }
 
+fn expect_approvals_match(state: State, fleet: Fleet) {
+  rows = fleet.approved.map(((kind, batch), by) => "{kind} {batch} {by}")
+  expect ask(state, "APPROVED") == rows.sorted()
+}
+
 type Machine = Int where 0 <= it <= 2
 type Kind = pump | motor
 type Batch = a | b
@@ -151,4 +156,5 @@ test "a fleet's reports give the right answers, in any order and however often t
   expect_curves_match(state, fleet)
   expect_markets_match(state, fleet)
   expect_exclusions_match(state, fleet)
+  expect_approvals_match(state, fleet)
 }

@@ -1,5 +1,5 @@
 // The stored data, and the rule that every change to it has to follow.
-part listings
+part approvals, listings
 
 import server/saved_state
 import server/store
@@ -21,8 +21,8 @@ type BatchKey = (Name, Name, Name)
 // The excluded units all share one key, so a walk finds them in order of serial number.
 const excluded_key = 0
 
-// No query reads `excluded_batch`. Indexing is most of a report's work, so without it a gateway
-// could tell an excluded unit by how quickly its reports are answered.
+// No figure comes from `excluded_batch`, but a batch that's only there can still be approved. It
+// also keeps excluded units' reports about as slow as others, since indexing is most of the work.
 data UnitIndexes {
   batch: store.Index<BatchKey>,
   excluded_batch: store.Index<BatchKey>,
@@ -81,8 +81,12 @@ spec fn is_key_of(key: BatchKey, market: Name, slots: [Slot]) -> Bool {
   key.1 == market and any slot in slots { slot.has_held(key.0, key.2) }
 }
 
-// Units are keyed by their serial numbers.
-pub type State { units: store.Table<Name, Unit, store.InMemory, UnitIndexes> = store.Table() }
+// Units are keyed by their serial numbers, and approvals by a kind and a batch. Each approval holds
+// its engineer's name.
+pub type State {
+  units: store.Table<Name, Unit, store.InMemory, UnitIndexes> = store.Table(),
+  approvals: store.Table<(Name, Name), Text> = store.Table(),
+}
 
 pub State is store.Tables
 

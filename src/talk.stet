@@ -26,7 +26,7 @@ pub fn handle_connection(edit connection: listener.Connection, access: Access) {
   claim before reports.save(_) { has_signed_in_as(:gateway) }
   claim before queries.read(_) { has_signed_in_as(:engineer) }
 
-  // Only an engineer can exclude or include, and only in their own name.
+  // Only an engineer can make a decision, and only in their own name.
   claim before decisions.save(_, by) {
     any Access.identify(_, _, _) returned known { known.role is :engineer and known.name == by }
   }
