@@ -38,6 +38,11 @@ fn count_through(lives: [Life], age: Int) -> Size {
 // An age at which some of the parts at risk failed.
 pub data Loss { age: Hours, at_risk: Size, failed: Size }
 
+// The same failures, with another cohort's parts at risk too.
+pub fn Loss.beside(self, other: Cohort) -> Loss {
+  Loss { ..self, at_risk: @at_risk + other.at_risk(@age) }
+}
+
 // In order of age.
 pub fn Cohort.losses(self) -> List<Loss> {
   // Each age at which a part failed comes just once, with its exact counts.

@@ -1,7 +1,7 @@
 // The log-rank test. If batches were alike, then at each age a batch's share of the failures would
 // tend to be its share of the parts at risk. This measures how far each batch is from that.
 import ./binomial
-import ./cohorts { Cohort }
+import ./cohorts { Cohort, Loss }
 import ./parts { Life }
 import ./values { Hours }
 
@@ -35,7 +35,7 @@ pub fn compare(batches: [List<Life>]) -> List<Tally> {
 
   horizon = last_shared_age(batches) else return List.filled(batches.size, Tally {})
   everyone = Cohort(batches.flatten())
-  hazards = hazards_of(everyone)
+  hazards = hazards_of(everyone.losses())
   prove every own in batches {
     every age: Hours {
       is_shared(age, own, batches) == (reaches(own, age) and age <= horizon)
@@ -105,9 +105,9 @@ fn oldest_age(lives: List<Life>) -> Hours? {
   lives.map(life => life.hours).max()
 }
 
-fn hazards_of(cohort: Cohort) -> List<Hazard> {
+fn hazards_of(losses: [Loss]) -> List<Hazard> {
   var hazards = List<Hazard>(), cumulative = 0.0
-  for loss in cohort.losses() {
+  for loss in losses {
     cumulative += F64(loss.failed) / F64(loss.at_risk)
     hazards.push(Hazard { age: loss.age, cumulative })
   }
@@ -118,6 +118,51 @@ fn hazards_of(cohort: Cohort) -> List<Hazard> {
 fn hazard_at(hazards: [Hazard], age: Hours) -> F64 {
   passed = hazards.partition_point(hazard => hazard.age <= age)
   if passed == 0 { 0.0 } else { hazards[passed - 1].cumulative }
+}
+
+// Parts that many batches are each held against. They're sorted and counted just once.
+pub type Baseline { pub readonly cohort: Cohort, losses: List<Loss> }
+
+pub fn Baseline.new(take lives: List<Life>) -> Baseline {
+  cohort = Cohort(lives)
+  Baseline { losses: cohort.losses(), cohort }
+}
+
+// The tally that `compare` gives a batch when the baseline is the only other. The floats are added
+// in the same order, so it's the same to the last bit.
+pub fn Baseline.tally_of(self, lives: List<Life>) -> Tally {
+  oldest = @cohort.lives.last() else return Tally {}
+  last_age = min(oldest_age(lives) else return Tally {}, oldest.hours)
+  batch = Cohort(lives)
+  hazards = hazards_of(@losses_with(batch))
+  Tally {
+    observed: batch.failed_by(last_age),
+    expected: lives.sum(life => hazard_at(hazards, min(life.hours, last_age))),
+    total: batch.failed_by(last_age) + @cohort.failed_by(last_age),
+  }
+}
+
+// The losses of the baseline and a batch, taken as one cohort.
+fn Baseline.losses_with(self, batch: Cohort) -> List<Loss> {
+  own = batch.losses()
+  var joint = List<Loss>(), done = 0
+  for loss in @losses {
+    while done < own.size and own[done].age < loss.age {
+      joint.push(own[done].beside(@cohort))
+      done += 1
+    }
+
+    var both = loss.beside(batch)
+    if done < own.size and own[done].age == loss.age {
+      both.failed += own[done].failed
+      done += 1
+    }
+
+    joint.push(both)
+  }
+
+  for loss in own[done..] { joint.push(loss.beside(@cohort)) }
+  joint
 }
 
 // Adds up one batch's tallies from separate markets, without comparing one market with another.

@@ -48,3 +48,15 @@ test "tallies agree with sharing out each hour's failures" (batches: List<List<(
     if total > 0 { expect tally.p_value() is some(p) and 0.0 <= p <= 1.0 }
   }
 }
+
+test "a tally against a baseline is exactly the one that comparing the two gives" (
+  ours: List<(Age, Bool)>,
+  theirs: List<(Age, Bool)>,
+) {
+  own = ours.map(((hours, has_failed)) => Life { hours, has_failed })
+  others = theirs.map(((hours, has_failed)) => Life { hours, has_failed })
+  expect Baseline(others).tally_of(own) == compare([own, others])[0]
+}
+
+expect Baseline(published.treated()).tally_of(published.placebo())
+  == compare([published.placebo(), published.treated()])[0]
