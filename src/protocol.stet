@@ -1,4 +1,5 @@
 // Parses a line into a request. README.md lists the commands.
+import ./rankings { Against, Terms }
 import ./rejection { Rejection }
 import ./slots { PartNumber }
 import ./state { Group }
@@ -14,8 +15,8 @@ pub type Report = register(serial: Name, unit: Unit) | record(serial: Name, at: 
 pub type Query =
   | show(serial: Name)
   | curve(group: Group, batch: Name, ages: List<Hours>)
-  | rank_market(group: Group, upto: Hours)
-  | rank_kind(kind: Name, upto: Hours)
+  | rank_market(group: Group, terms: Terms)
+  | rank_kind(kind: Name, terms: Terms)
   | compare(group: Group, first: Name, second: Name, upto: Hours)
   | markets
   | excluded
@@ -52,7 +53,7 @@ pub fn parse(line: [u8]) -> Request {
     ["SHOW", serial] => :query(:show(parse_name(serial)))
     ["CURVE", kind, market, batch, ..] =>
       :query(:curve(parse_group(kind, market), parse_name(batch), words[4..].map(parse_hours)))
-    ["RANK" | "COMPARE", ..] => :query(parse_ranking(words))
+    ["RANK" | "SCREEN" | "COMPARE", ..] => :query(parse_ranking(words))
     ["MARKETS"] => :query(:markets)
     ["EXCLUDED"] => :query(:excluded)
     ["EXCLUDE", serial] => :decision(:exclude(parse_name(serial)))
@@ -75,13 +76,18 @@ fn is_command(word: Str) -> Bool {
 fn parse_ranking(words: [Str]) -> Query {
   upto = words.last()?.strip_prefix("upto=")
   match if upto is none { words } else { words[..words.size - 1] } {
-    ["RANK", kind, market] => :rank_market(parse_group(kind, market), parse_upto(upto))
-    ["RANK", kind] => :rank_kind(parse_name(kind), parse_upto(upto))
+    ["RANK", kind, market] => :rank_market(parse_group(kind, market), parse_terms(:all, upto))
+    ["RANK", kind] => :rank_kind(parse_name(kind), parse_terms(:all, upto))
+    ["SCREEN", kind, market] =>
+      :rank_market(parse_group(kind, market), parse_terms(:approved, upto))
+    ["SCREEN", kind] => :rank_kind(parse_name(kind), parse_terms(:approved, upto))
     ["COMPARE", kind, market, first, second] =>
       :compare(parse_group(kind, market), parse_name(first), parse_name(second), parse_upto(upto))
     else => fail Rejection.args
   }
 }
+
+fn parse_terms(against: Against, upto: Str?) -> Terms { Terms { against, upto: parse_upto(upto) } }
 
 // No part is older than `max_hours`, so that cuts no life short.
 fn parse_upto(hours: Str?) -> Hours { parse_hours(hours else return max_hours) }

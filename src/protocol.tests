@@ -39,18 +39,21 @@ test "a decision names just one unit" {
 }
 
 test "a ranking may end with an age, which has to be in range" {
-  query = each("RANK pump", "RANK pump DE", "COMPARE pump DE A B")
+  query = each("RANK pump", "RANK pump DE", "SCREEN pump", "SCREEN pump DE", "COMPARE pump DE A B")
   expect parse("{query} upto=200000") == parse(query)
   expect parse("{query} upto=0") != parse(query)
   expect parse("{query} upto={each("", "200001", "-1", "1.5", "1=1")}") fails :bad_number
 }
 
 test "the age comes last and just once, and stands in for no other argument" {
-  expect parse("RANK pump upto")
-    == :query(:rank_market(Group { kind: "pump", market: "upto" }, 200_000))
+  expect parse("RANK pump upto") is :query(:rank_market(group, terms))
+    and (group.market == "upto" and terms.upto == 200_000)
   for line in [
     "RANK",
     "RANK upto=5",
+    "SCREEN",
+    "SCREEN upto=5",
+    "SCREEN pump DE FR",
     "COMPARE pump DE A upto=5",
     "RANK pump DE FR upto=5",
     "RANK pump upto=5 DE",

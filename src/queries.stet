@@ -3,7 +3,7 @@ import cores
 import server/slots
 import ./curves { Curve, Point }
 import ./protocol { Query }
-import ./rankings { Comparison, Finding }
+import ./rankings { Against, Comparison, Finding }
 import ./rejection { Rejection }
 import ./state { database, Group, State }
 import ./units { Unit }
@@ -31,10 +31,12 @@ fn run(state: State, query: Query) -> Text {
   match query {
     :show(serial) => unit_table(state.unit(serial))
     :curve(group, batch, ages) => curve_table(curve_points(state, group, batch, ages))
-    :rank_market(group, upto) => ranking_table(rankings.in_market(state, group, upto))
-    :rank_kind(kind, upto) => ranking_table(rankings.in_every_market(state, kind, upto))
+    :rank_market(group, terms) =>
+      ranking_table(rankings.in_market(state, group, terms), terms.against)
+    :rank_kind(kind, terms) =>
+      ranking_table(rankings.in_every_market(state, kind, terms), terms.against)
     :compare(group, first, second, upto) =>
-      ranking_table(rankings.head_to_head(state, group, first, second, upto))
+      ranking_table(rankings.head_to_head(state, group, first, second, upto), :all)
     :markets => markets_table(state)
     :excluded => exclusions_table(state)
     :approved => approvals_table(state)
@@ -104,13 +106,19 @@ fn format_point(point: Point) -> Text {
 
 fn format_share(share: F64?) -> Text { share?.to_fixed(6) else "-" }
 
-fn ranking_table(findings: [Finding]) -> Text {
+fn ranking_table(findings: [Finding], against: Against) -> Text {
   columns = "market batch parts failed observed expected ratio p evidence"
-  format_table(columns, findings.map(format_finding))
+  match against {
+    :all => format_table(columns, findings.map(format_finding))
+    :approved => format_table(
+      "{columns} baseline",
+      findings.map(finding => "{format_finding(finding)} {finding.comparison.baseline}"),
+    )
+  }
 }
 
 fn format_finding(finding: Finding) -> Text {
-  Comparison { market, batch, parts, failed, tally } = finding.comparison
+  Comparison { market, batch, parts, failed, tally, .. } = finding.comparison
   cells: List<Text> = [
     if market is some(name) { name } else { "*" },
     batch,

@@ -1,13 +1,26 @@
 // Chooses which batches to compare, and says how strong the evidence against each one is.
-import ./log_rank { Tally }
+import ./log_rank { Baseline, Tally }
 import ./parts { Life }
 import ./rejection { Rejection }
 import ./state { Group, State }
 import ./values { Hours, Name }
 
-// One batch against the others in its market. If `market` is none, it's the sum of that batch's
-// comparisons in each of its markets.
-pub data Comparison { market: Name?, batch: Name, parts: Int, failed: Int, tally: Tally }
+// Which of the other batches in its market each batch is held against.
+pub type Against = all | approved
+
+// `upto` is the age past which no part is looked at.
+pub data Terms { against: Against, upto: Hours }
+
+// One batch against `baseline` parts of other batches in its market. If `market` is none, it's the
+// sum of that batch's comparisons in each of its markets.
+pub data Comparison {
+  market: Name?,
+  batch: Name,
+  parts: Int,
+  failed: Int,
+  baseline: Int,
+  tally: Tally,
+}
 
 pub table Evidence | word: Str {
   strong           | "strong"
@@ -31,21 +44,36 @@ fn read_lives(state: State, group: Group, batch: Name, upto: Hours) -> List<Life
   state.lives(group, batch).map(life => life.upto(upto))
 }
 
-// Whether this has the counts of one of these batches against the others, from just one group.
+// The parts of the approved batches other than `own`, all taken as one batch.
+spec fn baseline_of(own: Name, state: State, group: Group, batches: [Name], upto: Hours) -> [Life] {
+  batches
+    .filter(batch => batch != own and state.is_approved(group.kind, batch))
+    .flat_map(batch => lives_upto(state, group, batch, upto))
+}
+
+// Whether this has the counts of one of these batches against the others that the terms allow, from
+// just one group.
 pub spec fn Comparison.is_fair(
   self,
   state: State,
   group: Group,
   batches: [Name],
-  upto: Hours,
+  terms: Terms,
 ) -> Bool {
-  own = lives_upto(state, group, @batch, upto)
+  own = lives_upto(state, group, @batch, terms.upto)
   @market == group.market
     and batches.has(@batch)
     and @parts == own.size
     and @parts > 0
     and @failed == own.count(life => life.has_failed)
-    and @tally.has_counts_of(own, batches.map(batch => lives_upto(state, group, batch, upto)))
+    and match terms.against {
+      :all =>
+        @tally.has_counts_of(own, batches.map(batch => lives_upto(state, group, batch, terms.upto)))
+      :approved => {
+        baseline = baseline_of(@batch, state, group, batches, terms.upto)
+        @baseline == baseline.size and @tally.has_counts_of(own, [own, baseline])
+      }
+    }
 }
 
 // Whether there's a fair row for each of these batches, and no other row.
@@ -54,20 +82,22 @@ pub spec fn is_ranking(
   state: State,
   group: Group,
   batches: [Name],
-  upto: Hours,
+  terms: Terms,
 ) -> Bool {
   batches.all_distinct(batch => batch)
     and findings.size == batches.size
     and (every batch in batches {
       any finding in findings { finding.comparison.batch == batch }
     })
-    and every finding in findings { finding.comparison.is_fair(state, group, batches, upto) }
+    and every finding in findings { finding.comparison.is_fair(state, group, batches, terms) }
 }
 
-pub fn in_market(state: State, group: Group, upto: Hours) -> List<Finding> {
-  claim if succeeds { is_ranking(result, state, group, state.batches(group), upto) }
+pub fn in_market(state: State, group: Group, terms: Terms) -> List<Finding> {
+  claim if succeeds {
+    is_ranking(result, state, group, state.batches(group), terms)
+  }
 
-  rank(compare(state, group, state.batches(group), upto))
+  rank(compare_in_market(state, group, terms))
 }
 
 // Leaves out the market's other batches, since one that's very bad can hide another that's poor.
@@ -78,7 +108,10 @@ pub fn head_to_head(
   second: Name,
   upto: Hours,
 ) -> List<Finding> {
-  claim if succeeds { is_ranking(result, state, group, [first, second], upto) }
+  claim if succeeds {
+    is_ranking(result, state, group, [first, second], Terms { against: :all, upto })
+  }
+
   claim succeeds
     == (first != second
       and not state.lives_of(group, first).is_empty()
@@ -90,9 +123,9 @@ pub fn head_to_head(
 
 // A bad batch that was spread thinly may not stand out in any one market, so each batch that went
 // to several also has its evidence added up.
-pub fn in_every_market(state: State, kind: Name, upto: Hours) -> List<Finding> {
+pub fn in_every_market(state: State, kind: Name, terms: Terms) -> List<Finding> {
   // The rows are those of the separate markets, once each, and sums of those.
-  claim if succeeds and compare_in_each_market(state, kind, upto) returns separate {
+  claim if succeeds and compare_in_each_market(state, kind, terms) returns separate {
     result.map(finding => finding.comparison).count(row => row.market is not none) == separate.size
       and (every comparison in separate {
         any finding in result { identical(finding.comparison, comparison) }
@@ -104,20 +137,20 @@ pub fn in_every_market(state: State, kind: Name, upto: Hours) -> List<Finding> {
   }
 
   // Every batch that went to several markets has its sum.
-  claim if succeeds and compare_in_each_market(state, kind, upto) returns separate {
+  claim if succeeds and compare_in_each_market(state, kind, terms) returns separate {
     has_every_sum(result.map(finding => finding.comparison), separate)
   }
 
-  separate = compare_in_each_market(state, kind, upto)
+  separate = compare_in_each_market(state, kind, terms)
   combined = combine_by_batch(separate)
   prove separate.count(row => row.market is not none) == separate.size
   prove combined.count(row => row.market is not none) == 0
   rank(separate + combined)
 }
 
-fn compare_in_each_market(state: State, kind: Name, upto: Hours) -> List<Comparison> {
+fn compare_in_each_market(state: State, kind: Name, terms: Terms) -> List<Comparison> {
   claim if succeeds {
-    every comparison in result { comparison.is_fair_in_its_market(state, kind, upto) }
+    every comparison in result { comparison.is_fair_in_its_market(state, kind, terms) }
   }
 
   claim if succeeds {
@@ -149,17 +182,15 @@ fn compare_in_each_market(state: State, kind: Name, upto: Hours) -> List<Compari
       }
     }
 
-    if group.kind == kind {
-      comparisons.append(compare(state, group, state.batches(group), upto))
-    }
+    if group.kind == kind { comparisons.append(compare_in_market(state, group, terms)) }
   }
 
   comparisons
 }
 
-spec fn Comparison.is_fair_in_its_market(self, state: State, kind: Name, upto: Hours) -> Bool {
+spec fn Comparison.is_fair_in_its_market(self, state: State, kind: Name, terms: Terms) -> Bool {
   @market is some(market)
-    and @is_fair(state, Group { kind, market }, state.batches(Group { kind, market }), upto)
+    and @is_fair(state, Group { kind, market }, state.batches(Group { kind, market }), terms)
 }
 
 spec fn has_row(comparisons: [Comparison], group: Group, batch: Name) -> Bool {
@@ -202,6 +233,7 @@ spec fn Comparison.is_sum_of(self, separate: [Comparison]) -> Bool {
     and markets.size > 1
     and @parts == markets.sum(each => each.parts)
     and @failed == markets.sum(each => each.failed)
+    and @baseline == markets.sum(each => each.baseline)
     and @tally.observed == markets.sum(each => each.tally.observed)
     and @tally.total == markets.sum(each => each.tally.total)
 }
@@ -212,16 +244,41 @@ fn combine(batch: Name, markets: [Comparison]) -> Comparison {
     batch,
     parts: markets.sum(each => each.parts),
     failed: markets.sum(each => each.failed),
+    baseline: markets.sum(each => each.baseline),
     tally: log_rank.combine(markets.map(each => each.tally)),
   }
 }
 
-// Every comparison is made here, and of just one group's parts.
+// In order of batch.
+fn compare_in_market(state: State, group: Group, terms: Terms) -> List<Comparison> {
+  batches = state.batches(group)
+  match terms.against {
+    :all => compare(state, group, batches, terms.upto)
+    :approved => screen(state, group, batches, terms.upto)
+  }
+}
+
+// The approved batches are compared among themselves, and each of the others with all of those.
+fn screen(state: State, group: Group, batches: [Name], upto: Hours) -> List<Comparison> {
+  approved = batches.filter(batch => state.is_approved(group.kind, batch))
+  others = batches.filter(batch => not state.is_approved(group.kind, batch))
+  baseline = Baseline(approved.map(batch => read_lives(state, group, batch, upto)).flatten())
+  var comparisons = compare(state, group, approved, upto) + others.map(batch => {
+    lives = read_lives(state, group, batch, upto)
+    comparison_of(group, batch, lives, baseline.cohort.lives.size, baseline.tally_of(lives))
+  })
+
+  comparisons.sort_by(comparison => comparison.batch[..])
+  comparisons
+}
+
+// Holds each of these batches against the rest of them, in just one group.
 fn compare(state: State, group: Group, batches: [Name], upto: Hours) -> List<Comparison> {
   claim succeeds == every batch in batches { not state.lives_of(group, batch).is_empty() }
   claim if succeeds {
     result.size == batches.size and every i, comparison in result {
-      comparison.batch == batches[i] and comparison.is_fair(state, group, batches, upto)
+      comparison.batch == batches[i]
+        and comparison.is_fair(state, group, batches, Terms { against: :all, upto })
     }
   }
 
@@ -236,13 +293,22 @@ fn compare(state: State, group: Group, batches: [Name], upto: Hours) -> List<Com
   lives = batches.map(batch => read_lives(state, group, batch, upto))
   prove lives == batches.map(batch => lives_upto(state, group, batch, upto))
   tallies = log_rank.compare(lives)
-  List.filled_by(batches.size, i => Comparison {
-    market: group.market,
-    batch: batches[i],
-    parts: lives[i].size,
-    failed: lives[i].count(life => life.has_failed),
-    tally: tallies[i],
-  })
+  parts = lives.sum(own => own.size)
+  List.filled_by(
+    batches.size,
+    i => comparison_of(group, batches[i], lives[i], parts - lives[i].size, tallies[i]),
+  )
+}
+
+fn comparison_of(
+  group: Group,
+  batch: Name,
+  lives: [Life],
+  baseline: Int,
+  tally: Tally,
+) -> Comparison {
+  failed = lives.count(life => life.has_failed)
+  Comparison { market: group.market, batch, parts: lives.size, failed, baseline, tally }
 }
 
 // The strongest evidence comes first, and batches that couldn't be tested come last.

@@ -1,6 +1,6 @@
 import random
-import ./fleets { ModelPart }
-import ./helpers { ask, reply_to, tell }
+import ./fleets { Fleet, ModelPart }
+import ./helpers { ask, decide, reply_to, tell }
 import ./parts { Life }
 import ./published { lives }
 import ./values { Hours }
@@ -110,6 +110,26 @@ test "comparing two batches shows a poor one that a worse one hides" {
   expect reply_to(state, "COMPARE pump DE good good") == Rejection.same.reply()
 }
 
+test "screening shows a poor batch that a worse one hides, and an approved one that has gone bad" {
+  var state = State()
+  ship(edit state, "DE", "awful", pumps(90, 100))
+  ship(edit state, "DE", "poor", pumps(20, 100))
+  ship(edit state, "DE", "good", pumps(0, 100))
+  expect decide(edit state, "APPROVE pump good") == "OK\n"
+  poor_row = "DE poor 100 20 20 10.00 inf <0.000001 strong 100"
+  expect ask(state, "SCREEN pump DE")[1..] == [poor_row, "DE good 100 0 0 0.00 - - untested 0"]
+
+  expect decide(edit state, "APPROVE pump poor") == "OK\n"
+  expect ask(state, "SCREEN pump DE")[1] == poor_row
+}
+
+test "rows that tie are in order of batch, whichever are approved" {
+  var state = State()
+  for batch in ["A", "B", "C"] { ship(edit state, "DE", batch, pumps(0, 1)) }
+  expect decide(edit state, "APPROVE pump {each("A", "B", "C")}") == "OK\n"
+  expect ask(state, "SCREEN pump").map(row => "{row[..4]}") == ["DE A", "DE B", "DE C"]
+}
+
 test "a batch that fails young is caught by upto, though its later life is good" {
   var state = State()
   ship(edit state, "DE", "early", lives(List.filled(66, 100), List.filled(1_934, 5_000)))
@@ -138,9 +158,44 @@ test "what becomes of a part past upto changes no answer" (
     }))
   }
 
-  for query in ["RANK pump", "RANK pump DE", "COMPARE pump DE a b"] {
+  for line in ["APPROVE pump a", "APPROVE pump b"] {
+    expect decide(edit state, line) == decide(edit other, line)
+  }
+
+  for query in ["RANK pump", "RANK pump DE", "COMPARE pump DE a b", "SCREEN pump DE"] {
     expect reply_to(state, "{query} upto={upto}") == reply_to(other, "{query} upto={upto}")
   }
+}
+
+// The cells of a batch's row from `parts` to `p`. Its evidence depends on how many rows are tested.
+fn figures_of(batch: Batch, state: State, query: Str) -> Text? {
+  row = try reply_to(state, query).lines().first_where(line => line.starts_with("DE {batch} "))
+  row.words().list()[2..8].join(" ")
+}
+
+test "a batch's screening is its comparison with the approved parts alone, made into one batch" (
+  approved: Set<Batch>,
+  drawn: List<(Batch, Age, Bool)>,
+) {
+  own = each(Batch.all)
+  var state = State(), merged = State(), baseline = List<Life>()
+  for batch in Batch.all {
+    shipped = lives([3], []) + drawn
+      .filter(pump => pump.0 == batch)
+      .map(pump => Life { hours: pump.1, has_failed: pump.2 })
+    ship(edit state, "DE", batch.name, shipped)
+    if approved.has(batch) { expect decide(edit state, "APPROVE pump {batch}") == "OK\n" }
+    if batch == own {
+      ship(edit merged, "DE", batch.name, shipped)
+    } else if approved.has(batch) {
+      baseline.append(shipped)
+    }
+  }
+
+  ship(edit merged, "DE", "baseline", baseline)
+  query: Text = if baseline.is_empty() { "RANK pump DE" } else { "COMPARE pump DE {own} baseline" }
+  expect figures_of(own, state, "SCREEN pump DE") is some(figures)
+    and figures_of(own, merged, query) == figures
 }
 
 test "batches that can't be tested don't weaken the evidence against one that can" {
@@ -161,6 +216,7 @@ test "of two batches whose p-values are too small for a float, the faster to fai
     batch: "P1",
     parts: 1_000,
     failed: observed,
+    baseline: 1_000,
     tally: Tally { observed, expected: 50.0, total: 1_900 },
   })
 
@@ -217,6 +273,7 @@ data ModelRow {
   observed: Int = 0,
   expected: F64 = 0.0,
   total: Int = 0,
+  baseline: Int? = none,
 }
 
 // A row for each batch of these parts, which are all of one kind and from one market.
@@ -239,8 +296,17 @@ fn model_rows(parts: [ModelPart]) -> List<ModelRow> {
   })
 }
 
-fn model_rows_in_every_market(parts: [ModelPart]) -> List<ModelRow> {
-  rows = parts.group_by(part => part.market).values().flat_map(model_rows)
+// The same rows, but with each batch against just the approved ones other than itself.
+fn screened_rows(parts: [ModelPart], fleet: Fleet) -> List<ModelRow> {
+  parts.group_by(part => part.batch).map((batch, own) => {
+    baseline =
+      parts.filter(part => part.batch != batch and fleet.approved.has((part.kind, part.batch)))
+    ModelRow { ..model_rows((copy own) + baseline)[0], baseline: baseline.size }
+  })
+}
+
+// Adds a row for each batch that went to several markets.
+fn with_sums(rows: List<ModelRow>) -> List<ModelRow> {
   spread = rows.group_by(row => row.batch).values().filter(same => same.size > 1)
   rows + spread.map(same => ModelRow {
     market: "*",
@@ -250,6 +316,7 @@ fn model_rows_in_every_market(parts: [ModelPart]) -> List<ModelRow> {
     observed: same.sum(row => row.observed),
     expected: same.sum(row => row.expected),
     total: same.sum(row => row.total),
+    baseline: same[0].baseline.map(_ => same.filter_map(row => row.baseline).sum()),
   })
 }
 
@@ -281,8 +348,10 @@ table model_evidence(in_thousands: Int) -> Str {
 }
 
 fn ModelRow.expect_printed_as(self, line: Str, tests: Size) {
+  var cells = line.words().list()
+  if @baseline is some(size) { expect cells.pop()?.to_int() == size }
   [_, _, parts, failed, observed, expected, ratio, p, evidence] =
-    line.words().list() else panic("a row has nine cells")
+    cells else panic("a row has nine cells besides its baseline")
   expect "{parts} {failed} {observed}" == "{@parts} {@failed} {@observed}"
   expect rounds_to(@expected, 2, expected)
   if @total == 0 {
@@ -341,17 +410,21 @@ fn draw_upto(edit rng: random.Rng, take parts: List<ModelPart>) -> (Text, List<M
   ("upto={age}", parts)
 }
 
-test "RANK and COMPARE print what the model works out for a drawn fleet" (seed: u64) {
+test "RANK, SCREEN and COMPARE print what the model works out for a drawn fleet" (seed: u64) {
   var rng = random.new(seed)
   var fleet = fleets.draw(edit rng)
   state = fleet.delivered_in_any_order(edit rng)
   (upto, counted) = draw_upto(edit rng, fleet.counted_parts())
   for kind in fleets.kinds {
     of_kind = counted.filter(part => part.kind == kind)
-    expect_ranking(state, "RANK {kind} {upto}", model_rows_in_every_market(of_kind))
+    by_market = of_kind.group_by(part => part.market).values()
+    expect_ranking(state, "RANK {kind} {upto}", with_sums(by_market.flat_map(model_rows)))
+    screened = by_market.flat_map(parts => screened_rows(parts, fleet))
+    expect_ranking(state, "SCREEN {kind} {upto}", with_sums(screened))
     for market in fleets.markets {
       parts = of_kind.filter(part => part.market == market)
       expect_ranking(state, "RANK {kind} {market} {upto}", model_rows(parts))
+      expect_ranking(state, "SCREEN {kind} {market} {upto}", screened_rows(parts, fleet))
       for first in fleets.batches {
         for second in fleets.batches.filter(batch => batch != first) {
           pair = model_rows(parts.filter(part => part.batch == first or part.batch == second))
