@@ -485,3 +485,184 @@ test "data that was saved before there were exclusions opens with none" {
     expect_figures_without_it()
   })
 }
+
+// ## Screening against approved batches
+
+const valve_fleet = """
+  UNIT V1 DE valve=G
+  UNIT V2 DE valve=G
+  UNIT V3 DE valve=H
+  UNIT V4 DE valve=H
+  UNIT V5 DE valve=P
+  UNIT V6 DE valve=P
+  UNIT V7 DE valve=X
+  UNIT V8 DE valve=X
+  UNIT V9 FR valve=P
+  UNIT V10 FR valve=N
+  HOURS V1 1000
+  FAIL V2 900 valve 1
+  REPLACE V2 900 valve 1 P
+  FAIL V2 960 valve 2
+  HOURS V3 1000
+  HOURS V4 50
+  FAIL V5 300 valve 1
+  HOURS V6 600
+  FAIL V7 20 valve 1
+  FAIL V8 100 valve 1
+  FAIL V9 80 valve 1
+  HOURS V10 500
+
+  """
+
+fn expect_valves_in_early_life() {
+  expect ask("COMPARE valve DE P X upto=100")
+    == ["DE X 2 2 2 0.98 4.10 0.251883 none", "DE P 3 1 1 2.02 0.24 0.964784 none"]
+  expect ask("COMPARE valve DE P X upto=99")
+    == ["DE X 2 1 1 0.65 2.08 0.544375 none", "DE P 3 1 1 1.35 0.48 0.894375 none"]
+  expect ask("RANK valve DE upto=100")
+    is ["DE X 2 2 2 0.53 9.28 0.083114 none", "DE P 3 1 1 1.10 0.87 0.744048 none", _, _]
+  expect ask("RANK valve upto=200000") == ask("RANK valve")
+}
+
+const screened_x = "DE X 2 2 2 0.58 inf 0.085069 none 4"
+const screened_p = "DE P 3 2 2 0.90 inf 0.202500 none 4"
+const screened_g = "DE G 2 1 1 0.67 inf 0.666667 none 2"
+const screened_h = "DE H 2 0 0 0.33 0.00 1.000000 none 2"
+
+fn approve_two_valve_batches() {
+  ranking = reply_to("RANK valve")
+  expect reply_to("APPROVED") == "OK 0 kind batch by\n"
+  sign_in("bob", bob_token)
+  expect send("bob", "APPROVE valve H\n") == "OK\n"
+  expect reply_to("APPROVE valve G\nAPPROVE valve H") == "OK\nOK\n"
+  expect reply_to("RANK valve") == ranking
+
+  expect reply_to("SCREEN valve DE") == """
+    OK 4 market batch parts failed observed expected ratio p evidence baseline
+    {screened_x}
+    {screened_p}
+    {screened_g}
+    {screened_h}
+
+    """
+  expect ask("SCREEN valve FR")
+    == ["FR N 1 0 0 0.00 - - untested 0", "FR P 1 1 0 0.00 - - untested 0"]
+  expect ask("SCREEN valve DE upto=100") == [
+    screened_x,
+    "DE P 3 1 1 0.50 inf 0.500000 none 4",
+    "DE G 2 0 0 0.00 - - untested 2",
+    "DE H 2 0 0 0.00 - - untested 2",
+  ]
+}
+
+fn approve_an_excluded_units_batch() {
+  expect reply_to("EXCLUDE V10\nAPPROVE valve N") == "OK\nOK\n"
+  expect ask("SCREEN valve FR") == ["FR P 1 1 0 0.00 - - untested 0"]
+  kill()
+  start([])
+  expect ask("APPROVED") == ["valve G ann", "valve H bob", "valve N ann"]
+  expect reply_to("INCLUDE V10") == "OK\n"
+  expect ask("SCREEN valve") == [
+    screened_x,
+    "* P 4 3 3 1.40 inf 0.101630 none 5",
+    screened_p,
+    "FR P 1 1 1 0.50 inf 0.500000 none 1",
+    screened_g,
+    screened_h,
+    "FR N 1 0 0 0.00 - - untested 0",
+  ]
+}
+
+fn unapprove_a_valve_batch() {
+  expect reply_to("UNAPPROVE valve H\nUNAPPROVE valve H\nUNAPPROVE valve X") == "OK\nOK\nOK\n"
+  kill()
+  start([])
+  expect ask("SCREEN valve DE") == [
+    "DE X 2 2 2 0.83 inf 0.173611 none 2",
+    "DE P 3 2 2 1.10 inf 0.302500 none 2",
+    screened_h,
+    "DE G 2 1 0 0.00 - - untested 0",
+  ]
+}
+
+fn expect_refusals_to_change_nothing() {
+  for line in [
+    "APPROVE valve X", "APPROVE valve Z", "UNAPPROVE valve G", "APPROVED", "SCREEN valve",
+  ] {
+    expect send("gateway again", "{line}\n") == Rejection.denied.reply()
+  }
+
+  for line in [
+    "APPROVE seal GOOD", "APPROVE seal G", "UNAPPROVE valve Z", "SCREEN seal", "SCREEN valve IT",
+  ] {
+    expect reply_to(line) == Rejection.no_data.reply()
+  }
+
+  for line in ["RANK valve upto=200001", "SCREEN valve DE upto=", "COMPARE valve DE P X upto=-1"] {
+    expect reply_to(line) == Rejection.bad_number.reply()
+  }
+
+  expect reply_to("APPROVE valve\nAPPROVED valve\nSCREEN") == Rejection.args.reply().repeat(3)
+  expect reply_to("COMPARE valve DE P P upto=100") == Rejection.same.reply()
+  expect ask("APPROVED") == ["valve G ann", "valve N ann"]
+}
+
+// Of 100 seals in units that have run for 1,000 hours, `failed` broke down, `gap` hours apart.
+fn report_seals(batch: Str, failed: Int, gap: Int) {
+  var reports = ""
+  for n in 1..=100 {
+    reports.add("UNIT {batch}{n} DE seal={batch}\nHOURS {batch}{n} 1000\n")
+    if n <= failed { reports.add("FAIL {batch}{n} {n * gap} seal 1\n") }
+  }
+
+  expect send("gateway again", reports) == "OK\n".repeat(200 + failed)
+}
+
+fn screen_the_seals() {
+  report_seals("GOOD", failed: 2, gap: 400)
+  report_seals("POOR", failed: 15, gap: 60)
+  report_seals("AWFUL", failed: 80, gap: 10)
+  expect ask("SCREEN seal DE").map(row => row.ends_with(" untested 0")) == [true, true, true]
+
+  expect reply_to("APPROVE seal GOOD") == "OK\n"
+  expect ask("SCREEN seal DE") == [
+    "DE AWFUL 100 80 80 29.72 70.37 <0.000001 strong 100",
+    "DE POOR 100 15 15 8.20 8.04 0.000733 moderate 100",
+    "DE GOOD 100 2 0 0.00 - - untested 0",
+  ]
+  expect ask("RANK seal DE")[1] == "DE POOR 100 15 15 36.30 0.31 0.999999 none"
+
+  expect reply_to("APPROVE seal POOR\nAPPROVE seal AWFUL") == "OK\nOK\n"
+  expect ask("SCREEN seal DE") == ask("RANK seal DE").map(row => "{row} 200")
+}
+
+test "batches are approved and unapproved across crashes, and others are screened against them" {
+  with_server(() => {
+    expect send("gateway", valve_fleet) == "OK\n".repeat(22)
+    expect_valves_in_early_life()
+    approve_two_valve_batches()
+    approve_an_excluded_units_batch()
+    unapprove_a_valve_batch()
+    sign_in("gateway again", gateway_token)
+    expect_refusals_to_change_nothing()
+    screen_the_seals()
+  })
+}
+
+// What the last version without approvals saved of `valve_fleet` and Bob's EXCLUDE V10, less the
+// zeros at the end of its journal.
+const unapproved_data = embed "before_approvals/"
+
+test "data that was saved before there were approvals opens with its exclusions, and none" {
+  with_server_on(unapproved_data, () => {
+    expect ask("APPROVED") == []
+    expect ask("EXCLUDED") == ["V10 FR bob"]
+    expect_valves_in_early_life()
+
+    expect reply_to("APPROVE valve N") == "OK\n"
+    power_loss()
+    start([])
+    expect ask("APPROVED") == ["valve N ann"]
+    expect ask("EXCLUDED") == ["V10 FR bob"]
+  })
+}

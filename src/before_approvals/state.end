@@ -1,0 +1,2 @@
+
+3916563779 2029 6 2 1394
