@@ -38,11 +38,6 @@ fn count_through(lives: [Life], age: Int) -> Size {
 // An age at which some of the parts at risk failed.
 pub data Loss { age: Hours, at_risk: Size, failed: Size }
 
-// The same failures, with another cohort's parts at risk too.
-pub fn Loss.beside(self, other: Cohort) -> Loss {
-  Loss { ..self, at_risk: @at_risk + other.at_risk(@age) }
-}
-
 // In order of age.
 pub fn Cohort.losses(self) -> List<Loss> {
   // Each age at which a part failed comes just once, with its exact counts.
@@ -79,7 +74,7 @@ fn Cohort.failure_ages(self) -> List<Hours> {
   ages
 }
 
-fn Cohort.loss_at(self, age: Hours) -> Loss {
+pub fn Cohort.loss_at(self, age: Hours) -> Loss {
   claim result.age == age and result.at_risk == @lives.count(life => life.hours >= age)
   claim result.failed == @lives.count(life => life.has_failed and life.hours == age)
 

@@ -35,7 +35,7 @@ pub fn compare(batches: [List<Life>]) -> List<Tally> {
 
   horizon = last_shared_age(batches) else return List.filled(batches.size, Tally {})
   everyone = Cohort(batches.flatten())
-  hazards = hazards_of(everyone.losses())
+  hazards = hazards_of(everyone)
   prove every own in batches {
     every age: Hours {
       is_shared(age, own, batches) == (reaches(own, age) and age <= horizon)
@@ -105,9 +105,9 @@ fn oldest_age(lives: List<Life>) -> Hours? {
   lives.map(life => life.hours).max()
 }
 
-fn hazards_of(losses: [Loss]) -> List<Hazard> {
+fn hazards_of(cohort: Cohort) -> List<Hazard> {
   var hazards = List<Hazard>(), cumulative = 0.0
-  for loss in losses {
+  for loss in cohort.losses() {
     cumulative += F64(loss.failed) / F64(loss.at_risk)
     hazards.push(Hazard { age: loss.age, cumulative })
   }
@@ -134,7 +134,7 @@ pub fn Baseline.tally_of(self, lives: List<Life>) -> Tally {
   oldest = @cohort.lives.last() else return Tally {}
   last_age = min(oldest_age(lives) else return Tally {}, oldest.hours)
   batch = Cohort(lives)
-  hazards = hazards_of(@losses_with(batch))
+  hazards = @hazards_with(batch, last_age)
   Tally {
     observed: batch.failed_by(last_age),
     expected: lives.sum(life => hazard_at(hazards, min(life.hours, last_age))),
@@ -142,27 +142,27 @@ pub fn Baseline.tally_of(self, lives: List<Life>) -> Tally {
   }
 }
 
-// The losses of the baseline and a batch, taken as one cohort.
-fn Baseline.losses_with(self, batch: Cohort) -> List<Loss> {
-  own = batch.losses()
-  var joint = List<Loss>(), done = 0
-  for loss in @losses {
-    while done < own.size and own[done].age < loss.age {
-      joint.push(own[done].beside(@cohort))
-      done += 1
+// The hazards of the baseline and a batch taken as one, at just the ages where the batch's parts
+// end, or are cut off by `last_age`. Between two of those, it has the same number at risk.
+fn Baseline.hazards_with(self, batch: Cohort, last_age: Hours) -> List<Hazard> {
+  var ages = batch.lives.map(life => min(life.hours, last_age))
+  ages.dedup()
+
+  var hazards = List<Hazard>(), cumulative = 0.0
+  for age in ages {
+    (ours, theirs) = (batch.loss_at(age), @cohort.loss_at(age))
+    previous = hazards.last()?.age else -1
+    first = @losses.partition_point(loss => loss.age <= previous)
+    end = @losses.partition_point(loss => loss.age < age)
+    for loss in @losses[first..end] {
+      cumulative += F64(loss.failed) / F64(loss.at_risk + ours.at_risk)
     }
 
-    var both = loss.beside(batch)
-    if done < own.size and own[done].age == loss.age {
-      both.failed += own[done].failed
-      done += 1
-    }
-
-    joint.push(both)
+    cumulative += F64(ours.failed + theirs.failed) / F64(ours.at_risk + theirs.at_risk)
+    hazards.push(Hazard { age, cumulative })
   }
 
-  for loss in own[done..] { joint.push(loss.beside(@cohort)) }
-  joint
+  hazards
 }
 
 // Adds up one batch's tallies from separate markets, without comparing one market with another.
