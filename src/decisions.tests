@@ -36,7 +36,7 @@ test "a decision on an unknown serial is refused, and isn't remembered" {
   expect ask(state, "MARKETS") == ["pump DE 1"]
 }
 
-// Every query about a drawn fleet's figures.
+// Every query about a drawn fleet's figures, except SCREEN.
 fn figure_queries() -> List<Text> {
   var queries: List<Text> = ["MARKETS"]
   for kind in fleets.kinds {
@@ -53,8 +53,15 @@ fn figure_queries() -> List<Text> {
   queries
 }
 
-fn expect_same_figures(state: State, other: State) {
+// `other` begins with nothing approved, which may make a difference to SCREEN alone.
+fn expect_same_figures(state: State, take other: State) {
   for query in figure_queries() { expect reply_to(state, query) == reply_to(other, query) }
+
+  // It refuses a batch that only excluded units have had, and that's in no baseline.
+  for each in state.approved() { _ = decide(edit other, "APPROVE {each.kind} {each.batch}") }
+  for kind in fleets.kinds {
+    expect reply_to(state, "SCREEN {kind}") == reply_to(other, "SCREEN {kind}")
+  }
 }
 
 test "excluded units are as if never reported, and included ones as if never excluded" (seed: u64) {

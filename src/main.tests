@@ -99,6 +99,9 @@ test "every query from a gateway gets the same refusal, whatever is stored" {
       "COMPARE pump DE P1 P2",
       "MARKETS",
       "EXCLUDED",
+      "SCREEN pump DE upto=5",
+      "SCREEN pump",
+      "APPROVED",
     ] {
       expect send("gateway", "{query}\n") == Rejection.denied.reply()
     }
@@ -487,6 +490,73 @@ test "data that was saved before there were exclusions opens with none" {
 }
 
 // ## Screening against approved batches
+
+test "a gateway can't approve or unapprove, even behind a report" {
+  with_server(() => {
+    expect send("gateway", "UNIT W1 DE pump=P1\nUNIT W2 DE pump=P2\n") == "OK\nOK\n"
+    expect reply_to("APPROVE pump P1") == "OK\n"
+    line: Text = "{each("APPROVE", "UNAPPROVE")} pump {each("P1", "P2", "P3")}"
+    expect send("gateway", "HOURS W1 5\n{line}\n") == "OK\n{Rejection.denied.reply()}"
+    expect ask("APPROVED") == ["pump P1 ann"]
+  })
+}
+
+test "a change of approval that can't be saved isn't acknowledged, and can be sent again" {
+  with_server(() => {
+    expect send("gateway", "UNIT W1 DE pump=P1\n") == "OK\n"
+    for line in ["APPROVE pump P1", "UNAPPROVE pump P1"] {
+      listed = ask("APPROVED")
+      sign_in(line, engineer_token)
+      set_disk_fault(:full)
+      reply = write_bytes(line, "{line}\n", 10s)
+      expect reply.bytes() == Rejection.down.reply().bytes and reply.is_closed()
+      expect ask("APPROVED") == listed
+
+      set_disk_fault(:ok)
+      expect reply_to(line) == "OK\n"
+      expect ask("APPROVED") != listed
+    }
+  })
+}
+
+// The second one changes nothing, but its OK still has to wait for the first one's write.
+test "whatever fails, a change of approval that two send at once is kept if either is told OK" {
+  with_server(() => {
+    expect send("gateway", "UNIT W1 DE pump=P1\n") == "OK\n"
+    is_approving = each(true, false)
+    if not is_approving { expect reply_to("APPROVE pump P1") == "OK\n" }
+    line = if is_approving { "APPROVE pump P1\n" } else { "UNAPPROVE pump P1\n" }
+
+    sign_in("ann", engineer_token)
+    sign_in("bob", bob_token)
+    replies = simulate(() => tasks.map(["ann", "bob"], name => send(name, line)))
+    power_loss()
+    start([])
+    if replies.has("OK\n") {
+      expect ask("APPROVED").size == if is_approving { 1 } else { 0 }
+    }
+  })
+}
+
+test "when engineers approve a batch while its unit is reported and excluded, all of it counts" {
+  with_server(() => {
+    expect send("gateway", "UNIT W1 DE pump=P1\n") == "OK\n"
+    sign_in("ann", engineer_token)
+    sign_in("bob", bob_token)
+    requests = [
+      ("ann", "EXCLUDE W1\nAPPROVE pump P1\nAPPROVED\n"),
+      ("bob", "APPROVE pump P1\nAPPROVED\n"),
+      ("gateway", "UNIT W2 DE pump=P1\nUNIT W3 DE pump=P2\n"),
+    ]
+    replies = simulate(only: [], () => tasks.map(requests, ((name, text)) => send(name, text)))
+
+    listed = reply_to("APPROVED")
+    expect helpers.rows_of(listed) is [row] and row is "pump P1 ann" | "pump P1 bob"
+    expect replies == ["OK\nOK\n{listed}", "OK\n{listed}", "OK\nOK\n"]
+    expect ask("SCREEN pump")
+      == ["DE P1 1 0 0 0.00 - - untested 0", "DE P2 1 0 0 0.00 - - untested 1"]
+  })
+}
 
 const valve_fleet = """
   UNIT V1 DE valve=G

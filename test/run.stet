@@ -39,8 +39,8 @@ fn send_changes(port: net.Port, token: Str, requests: Str) {
 
 fn report(port: net.Port, requests: Str) { send_changes(port, gateway_token, requests) }
 
-fn decide(port: net.Port, command: Str, serials: [Text]) {
-  send_changes(port, engineer_token, serials.map(serial => "{command} {serial}\n").join(""))
+fn decide(port: net.Port, command: Str, subjects: [Text]) {
+  send_changes(port, engineer_token, subjects.map(subject => "{command} {subject}\n").join(""))
 }
 
 fn ask(port: net.Port, query: Str) -> List<Text> {
@@ -104,6 +104,36 @@ fn check_exclusions(port: net.Port) {
   if ask(port, "MARKETS") != ["belt DE 1", "pump DE 100"] { panic("an excluded unit still counts") }
 }
 
+const screened_units = 1_000_000
+const screened_batches = 1_000
+
+// Every seal fails, at nearly every age that's allowed, which is the most work for SCREEN. Those
+// from batch S7 last half as long as the others.
+fn seal_reports(gateway: Int) -> Text {
+  var requests = ""
+  for n in gateway..screened_units by gateways {
+    (batch, life) = (n % screened_batches, n * 7_919 % (max_hours + 1))
+    requests.add("UNIT S{n} FR seal=S{batch}\n")
+    requests.add("FAIL S{n} {if batch == 7 { life / 2 } else { life }} seal 1\n")
+  }
+
+  requests
+}
+
+fn check_screening(port: net.Port) {
+  _ = tasks.map_index(gateways, gateway => report(port, seal_reports(gateway)))
+  decide(port, "APPROVE", List.filled_by(screened_batches / 2, i => "seal S{i * 2}"))
+
+  started = Clock.monotonic()
+  rows = ask(port, "SCREEN seal FR")
+  if Clock.monotonic() - started > 10s { panic("SCREEN took over ten seconds") }
+  if rows.size != screened_batches { panic("a batch has no row") }
+  [row] = rows.filter(each => not each.contains(" none ")) else panic("just one should stand out")
+  if not (row.starts_with("FR S7 ") and row.ends_with(" strong 500000")) {
+    panic("S7 wasn't caught")
+  }
+}
+
 fn start_server(port: net.Port) -> exec.Child {
   program = Env.get("PROGRAM") else panic("PROGRAM isn't set")
   command = exec.any_program(program, ["--listen", "127.0.0.1:{port}", "--tokens", "tokens"])
@@ -139,5 +169,6 @@ fn main() {
   if ask(port, "MARKETS").size != 34 { panic("the largest unit's kinds didn't come back") }
   _ = tasks.map_index(engineers, _ => check_fleet(port))
   if ask(port, "SHOW {longest_name(0)}").size != 3_200 { panic("the largest unit lost a part") }
+  check_screening(port)
   stop_server(restarted)
 }
