@@ -3,43 +3,133 @@ part of state
 
 pub data Approval { kind: Name, batch: Name, by: Text }
 
-pub fn State.is_approved(self, kind: Name, batch: Name) -> Bool { @approvals.has((kind, batch)) }
+// The engineer whose APPROVE took effect, if the batch is approved.
+pub spec fn State.approver(self, kind: Name, batch: Name) -> Text? { @approvals.row((kind, batch)) }
+
+pub spec fn State.has_approvals_of(self, other: State) -> Bool {
+  identical(@approvals, other.approvals)
+}
+
+// Whether any unit, excluded or not, has had such a part.
+pub spec fn State.has_had(self, kind: Name, batch: Name) -> Bool {
+  any serial: Name {
+    @row(serial) is some(unit) and is_key_of((kind, unit.market, batch), unit.market, unit.slots)
+  }
+}
+
+pub fn State.is_approved(self, kind: Name, batch: Name) -> Bool {
+  claim result == (@approver(kind, batch) is not none)
+
+  @approvals.has((kind, batch))
+}
 
 // If the batch is already approved, the first engineer's name stays.
 pub fn State.approve(edit self, kind: Name, batch: Name, by: Str) {
+  claim succeeds == (old self).has_had(kind, batch)
+  claim if succeeds {
+    @approver(kind, batch) == ((old self).approver(kind, batch) else by)
+  }
+
+  claim if fails or (old self).is_approved(kind, batch) { identical(self, old self) }
+  claim @approvals.differs_only_at(old @approvals, (kind, batch)) and identical(@units, old @units)
+
   if not @knows_batch(kind, batch) { fail Rejection.no_data }
   if not @is_approved(kind, batch) { @approvals.insert((kind, batch), by) }
 }
 
 pub fn State.unapprove(edit self, kind: Name, batch: Name) {
+  claim succeeds == (old self).has_had(kind, batch)
+  claim if succeeds { @approver(kind, batch) is none }
+  claim if fails or not (old self).is_approved(kind, batch) { identical(self, old self) }
+  claim @approvals.differs_only_at(old @approvals, (kind, batch)) and identical(@units, old @units)
+
   if not @knows_batch(kind, batch) { fail Rejection.no_data }
   if @is_approved(kind, batch) { @approvals.remove((kind, batch)) }
 }
 
 // In order of kind, and then of batch.
 pub fn State.approved(self) -> List<Approval> {
+  // Each approved batch is listed just once, with its engineer, and no other is.
+  claim result.all_distinct(approval => (approval.kind, approval.batch))
+  claim every approval in result { @approver(approval.kind, approval.batch) == approval.by }
+  claim every kind: Name {
+    every batch: Name {
+      if @is_approved(kind, batch) {
+        any approval in result { approval.kind == kind and approval.batch == batch }
+      }
+    }
+  }
+
   @approvals.all().to_list().map((((kind, batch), by)) => Approval { kind, batch, by })
 }
 
-// Whether any unit, excluded or not, has had such a part.
 fn State.knows_batch(self, kind: Name, batch: Name) -> Bool {
-  @is_in_any_market(it => it.batch, kind, batch)
-    or @is_in_any_market(it => it.excluded_batch, kind, batch)
+  claim result == @has_had(kind, batch)
+
+  @is_in_any_market(kind, batch, excluded: false) or @is_in_any_market(kind, batch, excluded: true)
 }
 
-// Jumps through the index from one market to the next, without visiting the units between.
-fn State.is_in_any_market(
-  self,
-  index: pure fn(UnitIndexes) -> store.Index<BatchKey>,
-  kind: Name,
-  batch: Name,
-) -> Bool {
+// Jumps through an index from one market to the next, and checks each jump as `batches` does.
+fn State.is_in_any_market(self, kind: Name, batch: Name, excluded: Bool) -> Bool {
+  claim result == any market: Name { @is_indexed((kind, market, batch), excluded) }
+
   var last: Position? = none
   loop {
-    var rest = @units.all_by(index).under(kind).after(last)
-    (_, market, _) = (rest.next() else return false).walk_key()
-    if @units.count_by(index, (kind, market, batch)) > 0 { return true }
+    invariant every market: Name {
+      if @is_indexed((kind, market, batch), excluded) {
+        is_between((kind, market, batch), last, none)
+      }
+    }
+
+    market = @first_market_between(kind, last, none, excluded) else return false
+    if @finds_key((kind, market, batch), excluded) { return true }
     next: Position = (kind, market)
+    skipped = @first_market_between(kind, last, next, excluded)
+    if skipped is not none { panic("the index is out of order") }
     last = next
+  }
+}
+
+fn State.first_market_between(
+  self,
+  kind: Name,
+  last: Position?,
+  end: Position?,
+  excluded: Bool,
+) -> Name? {
+  claim every key: BatchKey {
+    if key.0 == kind and @is_indexed(key, excluded) and is_between(key, last, end) {
+      result is not none
+    }
+  }
+
+  if excluded {
+    var rest = @units.all_by(it => it.excluded_batch).under(kind).after(last).before(end)
+    return (try rest.next()).walk_key().1
+  }
+
+  var rest = @units.all_by(it => it.batch).under(kind).after(last).before(end)
+  (try rest.next()).walk_key().1
+}
+
+fn State.finds_key(self, key: BatchKey, excluded: Bool) -> Bool {
+  claim result == @is_indexed(key, excluded)
+
+  var rows = if excluded {
+    @units.all_with_key(it => it.excluded_batch, key)
+  } else {
+    @units.all_with_key(it => it.batch, key)
+  }
+
+  rows.next() is not none
+}
+
+// Whether some unit that's excluded, or else some unit that isn't, has had a part with this key.
+spec fn State.is_indexed(self, key: BatchKey, excluded: Bool) -> Bool {
+  opaque
+  any serial: Name {
+    @row(serial) is some(unit)
+      and unit.is_excluded() == excluded
+      and is_key_of(key, unit.market, unit.slots)
   }
 }

@@ -53,6 +53,25 @@ pub fn answer(edit state: State, decision: Decision, by: Str) -> Text {
     }
   }
 
+  // A decision on a batch is accepted just if some unit has had it, and then it has taken effect.
+  claim if decision is :approve(kind, batch) | :unapprove(kind, batch) {
+    (result == "OK\n") == (old state).has_had(kind, batch)
+  }
+
+  // Nothing else sets or clears an approval.
+  claim every kind: Name {
+    every batch: Name {
+      earlier = (old state).approver(kind, batch)
+      if result == "OK\n" and decision == :approve(kind, batch) {
+        state.approver(kind, batch) == (earlier else by)
+      } else if result == "OK\n" and decision == :unapprove(kind, batch) {
+        state.approver(kind, batch) is none
+      } else {
+        state.approver(kind, batch) == earlier
+      }
+    }
+  }
+
   match decision {
     :exclude(serial) => state.exclude(serial, by)
     :include(serial) => state.include(serial)

@@ -36,3 +36,19 @@ pub spec fn position_of<K: Exact + Equal, V: Exact>(key: K, entries: [(K, V)]) -
   last = entries.last() else return -1
   if last.0 == key { entries.size - 1 } else { position_of(key, entries[..entries.size - 1]) }
 }
+
+// Two filters in a row are one filter.
+pub proof fn filter_twice<T: Exact>(items: [T], first: fn(T) -> Bool, second: fn(T) -> Bool) {
+  claim identical(
+    items.filter(first).filter(second),
+    items.filter(item => second(item) and first(item)),
+  )
+
+  if items.size > 0 { filter_twice(items[..items.size - 1], first, second) }
+}
+
+pub proof fn joined_size<T: Exact>(pieces: [List<T>]) {
+  claim pieces.flat_map(piece => piece).size == pieces.sum(piece => piece.size)
+
+  if pieces.size > 0 { joined_size(pieces[..pieces.size - 1]) }
+}

@@ -28,6 +28,46 @@ pub spec fn Tally.has_counts_of(self, own: [Life], batches: [List<Life>]) -> Boo
       .count(life => life.has_failed and is_shared(life.hours, own, batches))
 }
 
+// The same, for a batch that's held against just one other.
+pub spec fn Tally.has_counts_against(self, own: [Life], other: [Life]) -> Bool {
+  @observed == own.count(life => life.has_failed and reaches(other, life.hours))
+    and @total == @observed + other.count(life => life.has_failed and reaches(own, life.hours))
+}
+
+// Holding a batch against several others is holding it against all of them taken as one.
+pub proof fn others_are_one_batch(tally: Tally, batches: [List<Life>], at: Int) {
+  require 0 <= at < batches.size, tally.has_counts_of(batches[at], batches)
+
+  spec own = batches[at]
+  spec others = batches[..at] + batches[at + 1..]
+  spec rest = others.flat_map(lives => lives)
+  claim tally.has_counts_against(own, rest)
+
+  prove batches == batches[..at] + [own] + batches[at + 1..]
+  prove every age: Hours {
+    is_shared(age, own, batches) == (reaches(own, age) and reaches(rest, age))
+  } by {
+    prove batches.count(lives => reaches(lives, age))
+      == others.count(lives => reaches(lives, age)) + if reaches(own, age) { 1 } else { 0 }
+    prove reaches(rest, age) == (others.count(lives => reaches(lives, age)) > 0)
+  }
+
+  prove own.count(life => life.has_failed and is_shared(life.hours, own, batches))
+    == own.count(life => life.has_failed and reaches(rest, life.hours))
+  prove rest.count(life => life.has_failed and is_shared(life.hours, own, batches))
+    == rest.count(life => life.has_failed and reaches(own, life.hours))
+  prove is_permutation(batches.flat_map(lives => lives), own + rest)
+}
+
+pub proof fn order_is_ignored(own: [Life], other: [Life], shuffled: [Life]) {
+  require is_permutation(other, shuffled)
+  claim every tally: Tally {
+    tally.has_counts_against(own, other) == tally.has_counts_against(own, shuffled)
+  }
+
+  prove every age: Hours { reaches(other, age) == reaches(shuffled, age) }
+}
+
 // Returns a tally for each batch, against all of the others together.
 pub fn compare(batches: [List<Life>]) -> List<Tally> {
   claim result.size == batches.size
@@ -124,6 +164,8 @@ fn hazard_at(hazards: [Hazard], age: Hours) -> F64 {
 pub type Baseline { pub readonly cohort: Cohort, losses: List<Loss> }
 
 pub fn Baseline.new(take lives: List<Life>) -> Baseline {
+  claim is_permutation(result.cohort.lives, old lives)
+
   cohort = Cohort(lives)
   Baseline { losses: cohort.losses(), cohort }
 }
@@ -131,8 +173,18 @@ pub fn Baseline.new(take lives: List<Life>) -> Baseline {
 // The tally that `compare` gives a batch when the baseline is the only other. The floats are added
 // in the same order, so it's the same to the last bit.
 pub fn Baseline.tally_of(self, lives: List<Life>) -> Tally {
+  claim result.has_counts_against(lives, @cohort.lives)
+
   oldest = @cohort.lives.last() else return Tally {}
   last_age = min(oldest_age(lives) else return Tally {}, oldest.hours)
+  prove every age: Hours {
+    (reaches(lives, age) and reaches(@cohort.lives, age)) == (age <= last_age)
+  }
+
+  prove lives.count(life => life.has_failed and reaches(@cohort.lives, life.hours))
+    == lives.count(life => life.has_failed and life.hours <= last_age)
+  prove @cohort.lives.count(life => life.has_failed and reaches(lives, life.hours))
+    == @cohort.lives.count(life => life.has_failed and life.hours <= last_age)
   batch = Cohort(lives)
   hazards = @hazards_with(batch, last_age)
   Tally {

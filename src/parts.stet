@@ -2,7 +2,7 @@
 must not panic
 
 import ./rejection { Rejection }
-import ./values { Hours, Name }
+import ./values { Hours, max_hours, Name }
 
 // These hours, and `fitted_at`, are readings of the unit's meter. A part that's `removed` was taken
 // out without having failed.
@@ -21,6 +21,15 @@ pub fn Life.upto(self, age: Hours) -> Life {
 
   if @hours > age { Life { hours: age, has_failed: false } } else { self }
 }
+
+// Two parts that both came through this age look the same, whatever became of them.
+pub proof fn later_life_is_ignored(life: Life, other: Life, age: Hours) {
+  require life.hours > age, other.hours > age or (other.hours == age and not other.has_failed)
+
+  claim life.upto(age) == other.upto(age)
+}
+
+pub proof fn highest_age_cuts_nothing(life: Life) { claim life.upto(max_hours) == life }
 
 pub fn Status.observed_until(self, meter: Hours) -> Hours {
   match self {

@@ -1,4 +1,5 @@
 // Chooses which batches to compare, and says how strong the evidence against each one is.
+import ./list_lemmas
 import ./log_rank { Baseline, Tally }
 import ./parts { Life }
 import ./rejection { Rejection }
@@ -71,7 +72,7 @@ pub spec fn Comparison.is_fair(
         @tally.has_counts_of(own, batches.map(batch => lives_upto(state, group, batch, terms.upto)))
       :approved => {
         baseline = baseline_of(@batch, state, group, batches, terms.upto)
-        @baseline == baseline.size and @tally.has_counts_of(own, [own, baseline])
+        @baseline == baseline.size and @tally.has_counts_against(own, baseline)
       }
     }
 }
@@ -249,8 +250,27 @@ fn combine(batch: Name, markets: [Comparison]) -> Comparison {
   }
 }
 
+spec fn has_fair_rows(
+  rows: [Comparison],
+  state: State,
+  group: Group,
+  batches: [Name],
+  terms: Terms,
+) -> Bool {
+  rows.size == batches.size
+    and rows.all_distinct(row => row.batch)
+    and (every batch in batches {
+      any row in rows { row.batch == batch }
+    })
+    and every row in rows { row.is_fair(state, group, batches, terms) }
+}
+
 // In order of batch.
 fn compare_in_market(state: State, group: Group, terms: Terms) -> List<Comparison> {
+  claim if succeeds {
+    has_fair_rows(result, state, group, state.batches(group), terms)
+  }
+
   batches = state.batches(group)
   match terms.against {
     :all => compare(state, group, batches, terms.upto)
@@ -258,18 +278,153 @@ fn compare_in_market(state: State, group: Group, terms: Terms) -> List<Compariso
   }
 }
 
-// The approved batches are compared among themselves, and each of the others with all of those.
 fn screen(state: State, group: Group, batches: [Name], upto: Hours) -> List<Comparison> {
-  approved = batches.filter(batch => state.is_approved(group.kind, batch))
-  others = batches.filter(batch => not state.is_approved(group.kind, batch))
-  baseline = Baseline(approved.map(batch => read_lives(state, group, batch, upto)).flatten())
-  var comparisons = compare(state, group, approved, upto) + others.map(batch => {
-    lives = read_lives(state, group, batch, upto)
-    comparison_of(group, batch, lives, baseline.cohort.lives.size, baseline.tally_of(lives))
-  })
+  proved require batches.all_distinct(batch => batch)
+  spec terms = Terms { against: :approved, upto }
+  claim if succeeds { has_fair_rows(result, state, group, batches, terms) }
 
+  var comparisons =
+    screen_approved(state, group, batches, upto) + screen_unapproved(state, group, batches, upto)
+  prove comparisons.all_distinct(row => row.batch)
+  prove comparisons.size == batches.size
+  prove every batch in batches {
+    any row in comparisons { row.batch == batch }
+  }
+
+  prove every row in comparisons { row.is_fair(state, group, batches, terms) }
   comparisons.sort_by(comparison => comparison.batch[..])
   comparisons
+}
+
+spec fn approved_lives(state: State, group: Group, batches: [Name], upto: Hours) -> [List<Life>] {
+  batches
+    .filter(batch => state.is_approved(group.kind, batch))
+    .map(batch => lives_upto(state, group, batch, upto))
+}
+
+// The approved batches are just compared among themselves.
+fn screen_approved(state: State, group: Group, batches: [Name], upto: Hours) -> List<Comparison> {
+  proved require batches.all_distinct(batch => batch)
+  claim if succeeds {
+    result.map(row => row.batch) == batches.filter(batch => state.is_approved(group.kind, batch))
+  }
+
+  claim if succeeds {
+    every row in result {
+      row.is_fair(state, group, batches, Terms { against: :approved, upto })
+    }
+  }
+
+  // The expected failures too, and so the p-values, come from no batch that isn't approved.
+  claim if succeeds {
+    identical(
+      result.map(row => row.tally),
+      log_rank.compare(approved_lives(state, group, batches, upto)),
+    )
+  }
+
+  approved = batches.filter(batch => state.is_approved(group.kind, batch))
+  rows = compare(state, group, approved, upto)
+  prove every i, row in rows {
+    row.is_fair(state, group, batches, Terms { against: :approved, upto })
+  } by {
+    rest_is_baseline(row, state, group, batches, upto, i)
+  }
+
+  rows
+}
+
+proof fn rest_is_baseline(
+  row: Comparison,
+  state: State,
+  group: Group,
+  batches: [Name],
+  upto: Hours,
+  at: Int,
+) {
+  spec approved = batches.filter(batch => state.is_approved(group.kind, batch))
+  spec lives = approved.map(batch => lives_upto(state, group, batch, upto))
+
+  require batches.all_distinct(batch => batch), 0 <= at < approved.size, approved[at] == row.batch
+  require row.is_fair(state, group, approved, Terms { against: :all, upto })
+  require row.baseline == lives.sum(each => each.size) - row.parts
+
+  claim row.is_fair(state, group, batches, Terms { against: :approved, upto })
+
+  spec others = approved[..at] + approved[at + 1..]
+  spec rest = lives[..at] + lives[at + 1..]
+  prove approved.all_distinct(batch => batch)
+  prove approved.filter(batch => batch != row.batch) == others by {
+    prove approved == approved[..at] + [row.batch] + approved[at + 1..]
+    prove approved[..at].filter(batch => batch != row.batch) == approved[..at]
+    prove approved[at + 1..].filter(batch => batch != row.batch) == approved[at + 1..]
+  }
+
+  list_lemmas.filter_twice(
+    batches,
+    batch => state.is_approved(group.kind, batch),
+    batch => batch != row.batch,
+  )
+  prove batches.filter(batch => batch != row.batch and state.is_approved(group.kind, batch))
+    == others
+  flat_map_same(others, batch => lives_upto(state, group, batch, upto), rest, each => each)
+  prove baseline_of(row.batch, state, group, batches, upto) == rest.flat_map(each => each)
+  log_rank.others_are_one_batch(row.tally, lives, at)
+  prove lives == lives[..at] + [lives[at]] + lives[at + 1..]
+  list_lemmas.joined_size(rest)
+  prove row.baseline == rest.sum(each => each.size)
+}
+
+// Each of the others has the same baseline, which is all of the approved batches.
+fn screen_unapproved(state: State, group: Group, batches: [Name], upto: Hours) -> List<Comparison> {
+  claim if succeeds {
+    result.map(row => row.batch)
+      == batches.filter(batch => not state.is_approved(group.kind, batch))
+  }
+
+  claim if succeeds {
+    every row in result {
+      row.is_fair(state, group, batches, Terms { against: :approved, upto })
+    }
+  }
+
+  // The expected failures too, and so the p-values, come from no other batch that isn't approved.
+  claim if succeeds {
+    every row in result {
+      identical(
+        row.tally,
+        Baseline(approved_lives(state, group, batches, upto).flatten())
+          .tally_of(lives_upto(state, group, row.batch, upto)),
+      )
+    }
+  }
+
+  approved = batches.filter(batch => state.is_approved(group.kind, batch))
+  others = batches.filter(batch => not state.is_approved(group.kind, batch))
+  lives = approved.map(batch => read_lives(state, group, batch, upto))
+  prove lives == approved.map(batch => lives_upto(state, group, batch, upto))
+  spec pooled = lives.flat_map(each => each)
+  proof flat_map_same(approved, batch => lives_upto(state, group, batch, upto), lives, each => each)
+  prove every own in others { baseline_of(own, state, group, batches, upto) == pooled } by {
+    prove batches.filter(batch => batch != own and state.is_approved(group.kind, batch)) == approved
+  }
+
+  baseline = Baseline(lives.flatten())
+  prove is_permutation(baseline.cohort.lives, pooled)
+  prove every own in others {
+    every tally: Tally {
+      if tally.has_counts_against(lives_upto(state, group, own, upto), baseline.cohort.lives) {
+        tally.has_counts_against(lives_upto(state, group, own, upto), pooled)
+      }
+    }
+  } by {
+    log_rank.order_is_ignored(lives_upto(state, group, own, upto), baseline.cohort.lives, pooled)
+  }
+
+  others.map(batch => {
+    own = read_lives(state, group, batch, upto)
+    comparison_of(group, batch, own, baseline.cohort.lives.size, baseline.tally_of(own))
+  })
 }
 
 // Holds each of these batches against the rest of them, in just one group.
@@ -279,6 +434,14 @@ fn compare(state: State, group: Group, batches: [Name], upto: Hours) -> List<Com
     result.size == batches.size and every i, comparison in result {
       comparison.batch == batches[i]
         and comparison.is_fair(state, group, batches, Terms { against: :all, upto })
+    }
+  }
+
+  claim if succeeds {
+    every comparison in result {
+      comparison.baseline
+        == batches.map(batch => lives_upto(state, group, batch, upto)).sum(each => each.size)
+          - comparison.parts
     }
   }
 

@@ -45,7 +45,8 @@ fn answer_all(edit state: State, reports: [Report]) -> List<Text> {
 
   claim state.includes(old state)
 
-  // Nor does any exclude a unit or bring one back.
+  // Nor does any change what's approved, exclude a unit or bring one back.
+  claim state.has_approvals_of(old state)
   claim every serial: Name {
     if (old state).row(serial) is some(known) {
       state.row(serial) is some(unit) and unit.excluded_by == known.excluded_by

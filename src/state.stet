@@ -36,6 +36,12 @@ UnitIndexes is store.Indexes<Name, Unit> {
       @batch.has(key) == ((old @batch).has(key) or counts_under(key, unit))
     }
 
+    claim every key: BatchKey {
+      @excluded_batch.has(key)
+        == ((old @excluded_batch).has(key)
+          or (unit.is_excluded() and is_key_of(key, unit.market, unit.slots)))
+    }
+
     claim every key: Int {
       @excluded.has(key)
         == ((old @excluded).has(key) or (key == excluded_key and unit.is_excluded()))
