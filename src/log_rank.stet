@@ -43,19 +43,14 @@ pub proof fn others_are_one_batch(tally: Tally, batches: [List<Life>], at: Int) 
   spec rest = others.flat_map(lives => lives)
   claim tally.has_counts_against(own, rest)
 
-  prove batches == batches[..at] + [own] + batches[at + 1..]
   prove every age: Hours {
     is_shared(age, own, batches) == (reaches(own, age) and reaches(rest, age))
   } by {
-    prove batches.count(lives => reaches(lives, age))
-      == others.count(lives => reaches(lives, age)) + if reaches(own, age) { 1 } else { 0 }
     prove reaches(rest, age) == (others.count(lives => reaches(lives, age)) > 0)
   }
 
   prove own.count(life => life.has_failed and is_shared(life.hours, own, batches))
     == own.count(life => life.has_failed and reaches(rest, life.hours))
-  prove rest.count(life => life.has_failed and is_shared(life.hours, own, batches))
-    == rest.count(life => life.has_failed and reaches(own, life.hours))
   prove is_permutation(batches.flat_map(lives => lives), own + rest)
 }
 
@@ -177,9 +172,6 @@ pub fn Baseline.tally_of(self, lives: List<Life>) -> Tally {
 
   oldest = @cohort.lives.last() else return Tally {}
   last_age = min(oldest_age(lives) else return Tally {}, oldest.hours)
-  prove every age: Hours {
-    (reaches(lives, age) and reaches(@cohort.lives, age)) == (age <= last_age)
-  }
 
   prove lives.count(life => life.has_failed and reaches(@cohort.lives, life.hours))
     == lives.count(life => life.has_failed and life.hours <= last_age)

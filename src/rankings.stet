@@ -354,23 +354,15 @@ proof fn rest_is_baseline(
   spec others = approved[..at] + approved[at + 1..]
   spec rest = lives[..at] + lives[at + 1..]
   prove approved.all_distinct(batch => batch)
-  prove approved.filter(batch => batch != row.batch) == others by {
-    prove approved == approved[..at] + [row.batch] + approved[at + 1..]
-    prove approved[..at].filter(batch => batch != row.batch) == approved[..at]
-    prove approved[at + 1..].filter(batch => batch != row.batch) == approved[at + 1..]
-  }
+  prove approved.filter(batch => batch != row.batch) == others
 
   list_lemmas.filter_twice(
     batches,
     batch => state.is_approved(group.kind, batch),
     batch => batch != row.batch,
   )
-  prove batches.filter(batch => batch != row.batch and state.is_approved(group.kind, batch))
-    == others
   flat_map_same(others, batch => lives_upto(state, group, batch, upto), rest, each => each)
-  prove baseline_of(row.batch, state, group, batches, upto) == rest.flat_map(each => each)
   log_rank.others_are_one_batch(row.tally, lives, at)
-  prove lives == lives[..at] + [lives[at]] + lives[at + 1..]
   list_lemmas.joined_size(rest)
   prove row.baseline == rest.sum(each => each.size)
 }
@@ -405,12 +397,8 @@ fn screen_unapproved(state: State, group: Group, batches: [Name], upto: Hours) -
   prove lives == approved.map(batch => lives_upto(state, group, batch, upto))
   spec pooled = lives.flat_map(each => each)
   proof flat_map_same(approved, batch => lives_upto(state, group, batch, upto), lives, each => each)
-  prove every own in others { baseline_of(own, state, group, batches, upto) == pooled } by {
-    prove batches.filter(batch => batch != own and state.is_approved(group.kind, batch)) == approved
-  }
 
   baseline = Baseline(lives.flatten())
-  prove is_permutation(baseline.cohort.lives, pooled)
   prove every own in others {
     every tally: Tally {
       if tally.has_counts_against(lives_upto(state, group, own, upto), baseline.cohort.lives) {
