@@ -1,0 +1,148 @@
+// Holds each batch of a group against just the approved ones.
+part of rankings
+
+// The parts of the approved batches other than `own`, all taken as one batch.
+spec fn baseline_of(own: Name, state: State, group: Group, batches: [Name], upto: Hours) -> [Life] {
+  batches
+    .filter(batch => batch != own and state.is_approved(group.kind, batch))
+    .flat_map(batch => lives_upto(state, group, batch, upto))
+}
+
+// In order of batch, which settles ties as it does in RANK.
+fn screen(state: State, group: Group, batches: [Name], upto: Hours) -> List<Comparison> {
+  proved require batches.all_distinct(batch => batch)
+  spec terms = Terms { against: :approved, upto }
+  claim if succeeds { has_fair_rows(result, state, group, batches, terms) }
+
+  var comparisons =
+    screen_approved(state, group, batches, upto) + screen_unapproved(state, group, batches, upto)
+  prove comparisons.all_distinct(row => row.batch)
+  prove comparisons.size == batches.size
+  prove every batch in batches {
+    any row in comparisons { row.batch == batch }
+  }
+
+  prove every row in comparisons { row.is_fair(state, group, batches, terms) }
+  comparisons.sort_by(comparison => comparison.batch[..])
+  comparisons
+}
+
+spec fn approved_lives(state: State, group: Group, batches: [Name], upto: Hours) -> [List<Life>] {
+  batches
+    .filter(batch => state.is_approved(group.kind, batch))
+    .map(batch => lives_upto(state, group, batch, upto))
+}
+
+// The approved batches are just compared among themselves.
+fn screen_approved(state: State, group: Group, batches: [Name], upto: Hours) -> List<Comparison> {
+  proved require batches.all_distinct(batch => batch)
+  claim if succeeds {
+    result.map(row => row.batch) == batches.filter(batch => state.is_approved(group.kind, batch))
+  }
+
+  claim if succeeds {
+    every row in result {
+      row.is_fair(state, group, batches, Terms { against: :approved, upto })
+    }
+  }
+
+  // The expected failures too, and so the p-values, come from no batch that isn't approved.
+  claim if succeeds {
+    identical(
+      result.map(row => row.tally),
+      log_rank.compare(approved_lives(state, group, batches, upto)),
+    )
+  }
+
+  approved = batches.filter(batch => state.is_approved(group.kind, batch))
+  rows = compare(state, group, approved, upto)
+  prove every i, row in rows {
+    row.is_fair(state, group, batches, Terms { against: :approved, upto })
+  } by {
+    rest_is_baseline(row, state, group, batches, upto, i)
+  }
+
+  rows
+}
+
+// For an approved batch, the rest of the approved ones are just its baseline.
+proof fn rest_is_baseline(
+  row: Comparison,
+  state: State,
+  group: Group,
+  batches: [Name],
+  upto: Hours,
+  at: Int,
+) {
+  spec approved = batches.filter(batch => state.is_approved(group.kind, batch))
+  spec lives = approved.map(batch => lives_upto(state, group, batch, upto))
+
+  require batches.all_distinct(batch => batch), 0 <= at < approved.size, approved[at] == row.batch
+  require row.is_fair(state, group, approved, Terms { against: :all, upto })
+  require row.baseline == lives.sum(each => each.size) - row.parts
+
+  claim row.is_fair(state, group, batches, Terms { against: :approved, upto })
+
+  spec others = approved[..at] + approved[at + 1..]
+  spec rest = lives[..at] + lives[at + 1..]
+  prove approved.all_distinct(batch => batch)
+  prove approved.filter(batch => batch != row.batch) == others
+
+  list_lemmas.filter_twice(
+    batches,
+    batch => state.is_approved(group.kind, batch),
+    batch => batch != row.batch,
+  )
+  flat_map_same(others, batch => lives_upto(state, group, batch, upto), rest, each => each)
+  log_rank.others_are_one_batch(row.tally, lives, at)
+  list_lemmas.joined_size(rest)
+  prove row.baseline == rest.sum(each => each.size)
+}
+
+// Each of the others has the same baseline, which is all of the approved batches.
+fn screen_unapproved(state: State, group: Group, batches: [Name], upto: Hours) -> List<Comparison> {
+  claim if succeeds {
+    result.map(row => row.batch)
+      == batches.filter(batch => not state.is_approved(group.kind, batch))
+  }
+
+  claim if succeeds {
+    every row in result {
+      row.is_fair(state, group, batches, Terms { against: :approved, upto })
+    }
+  }
+
+  // The expected failures too, and so the p-values, come from no other batch that isn't approved.
+  claim if succeeds {
+    every row in result {
+      identical(
+        row.tally,
+        Baseline(approved_lives(state, group, batches, upto).flatten())
+          .tally_of(lives_upto(state, group, row.batch, upto)),
+      )
+    }
+  }
+
+  approved = batches.filter(batch => state.is_approved(group.kind, batch))
+  others = batches.filter(batch => not state.is_approved(group.kind, batch))
+  lives = approved.map(batch => read_lives(state, group, batch, upto))
+  prove lives == approved.map(batch => lives_upto(state, group, batch, upto))
+  spec pooled = lives.flat_map(each => each)
+  proof flat_map_same(approved, batch => lives_upto(state, group, batch, upto), lives, each => each)
+
+  baseline = Baseline(lives.flatten())
+  prove every own in others {
+    every tally: Tally {
+      if tally.has_counts_against(lives_upto(state, group, own, upto), baseline.cohort.lives) {
+        tally.has_counts_against(lives_upto(state, group, own, upto), pooled)
+      }
+    }
+  } by {
+    log_rank.order_is_ignored(lives_upto(state, group, own, upto), baseline.cohort.lives, pooled)
+  }
+
+  others.map(batch => {
+    own = read_lives(state, group, batch, upto)
+    comparison_of(group, batch, own, baseline.cohort.lives.size, baseline.tally_of(own))
+  })
+}
