@@ -38,6 +38,7 @@ None.
 - Data that was saved before there were exclusions opens with no unit excluded. A version from
   before then won't start on data that has an exclusion in it.
 - Data that was saved before there were approvals opens with its exclusions, and nothing approved.
+  A version from before then won't start on data that has an approval in it.
 - Rule 12 is about each part's own life. A replacement still counts from its own zero hours, even if
   the part before it was older than `upto`, and a report on a part that's older is still a reading
   of the meter for the unit's other parts.

@@ -43,6 +43,20 @@ OK 3 hours at_risk failed survival low high
 300 0 12 - - -
 ```
 
+If `OLD` is known to be good, approve it, and hold every batch against it over their first 150
+hours. `OLD` itself is untested, since no other batch is approved.
+
+```bash
+printf 'APPROVE pump OLD\nSCREEN pump DE upto=150\n' | talk $ENGINEER
+```
+```text
+OK
+OK
+OK 2 market batch parts failed observed expected ratio p evidence baseline
+DE NEW 100 10 10 5.36 10.51 0.004646 moderate 100
+DE OLD 100 1 0 0.00 - - untested 0
+```
+
 ## The protocol
 
 A request is one line of words, of at most 8,192 bytes. The first is `AUTH token`, and `QUIT` ends
@@ -82,10 +96,12 @@ An answer is `OK`, the number of rows and the names of the columns, and then a l
 | `MARKETS` | Each kind of part in each market, and how many batches it has |
 | `RANK kind market` | Each batch against the rest of that market, strongest evidence first |
 | `RANK kind` | The same for every market. A row for the market `*` adds up one batch's rows |
+| `SCREEN kind [market]` | The rows of `RANK`, but with each batch against just [the approved ones](#screening-against-approved-batches) |
 | `COMPARE kind market batch batch` | Two batches against just each other |
 | `CURVE kind market batch [hours …]` | The curve at those ages, or else at zero, each failure and its end |
 | `SHOW serial` | Each part that a unit has had, its own hours, and how it was last seen |
 | `EXCLUDED` | The units that are set aside, in order of serial, with each one's market and who excluded it |
+| `APPROVED` | The approved batches, in order of kind and then batch, with who approved each |
 
 | Column of a curve | Meaning |
 |-|-|
@@ -102,12 +118,40 @@ An answer is `OK`, the number of rows and the names of the columns, and then a l
 | `ratio` | About how many times as fast as the others it fails, or `inf` if only it has failed |
 | `p` | The chance of that many or more, if it were no worse than the others |
 | `evidence` | `strong`, `moderate` or `weak` if `p` times the number of rows tested is under 0.001, 0.01 or 0.05, and otherwise `none`. It's `untested` if there are no failures at ages that it shares with another batch |
+| `baseline` | In `SCREEN` only, the number of parts that it was held against |
 
 `p` is a binomial tail, since the usual chi-squared figure overstates the evidence from a few
 failures. `evidence` allows for testing many batches at once, but not for asking every day, so take
 `weak` as a reason to watch. And `none` doesn't clear a batch: it may be too small to tell, or be
-hidden by a worse one, which `COMPARE` will show. But `COMPARE` allows for just its own two rows, so
-it overstates the evidence if you picked the pair for being a ranking's best and worst.
+hidden by a worse one, which `SCREEN` or `COMPARE` will show. But `COMPARE` allows for just its own
+two rows, so it overstates the evidence if you picked the pair for being a ranking's best and worst.
+
+### Screening against approved batches
+
+| Command | Meaning |
+|-|-|
+| `APPROVE kind batch` | It's known to be good, in every market, including parts that are reported later |
+| `UNAPPROVE kind batch` | It no longer is |
+
+`OK` means that the change is on disk, and after `ERR down` it may or may not be. Repeating either
+command changes nothing, so `APPROVED` names the engineer whose `APPROVE` took effect. Both get
+`ERR no_data` if no unit, excluded or not, has had such a part.
+
+`SCREEN` holds each batch against its *baseline*: the parts of that kind, in that market, from the
+approved batches other than itself, all taken as one batch. The figures are those that `COMPARE`
+would give against that batch. So a bad batch that isn't approved can't hide another, and an
+approved one that goes bad can show too. A batch with no baseline is `untested`. Approvals change no
+answer but those of `SCREEN` and `APPROVED`.
+
+### Looking at early life
+
+A batch that fails young can rank well if its later life is good. So `RANK`, `COMPARE` and `SCREEN`
+may end with `upto=hours`. A part that was observed for longer than that, by its own hours, then
+counts as having run just that long without failing. That goes for every column, `failed` too. A
+failure at exactly that age counts.
+
+**Choose the approved batches and the age before you look at the figures.** Choosing either
+afterwards overstates the evidence, since `evidence` can't allow for the choices that you tried.
 
 ### When a unit's reports are wrong
 
@@ -115,7 +159,7 @@ Nobody may rewrite a report, but an engineer can take its whole unit out of the 
 
 | Command | Meaning |
 |-|-|
-| `EXCLUDE serial` | `CURVE`, `RANK`, `COMPARE` and `MARKETS` answer as if the unit had never been reported |
+| `EXCLUDE serial` | `CURVE`, `RANK`, `SCREEN`, `COMPARE` and `MARKETS` answer as if the unit had never been reported |
 | `INCLUDE serial` | It counts again, with all that has been reported about it, even meanwhile |
 
 `OK` means that the change is on disk, and after `ERR down` it may or may not be. Repeating either
@@ -146,6 +190,9 @@ makes a batch look better than it is.
   are the same, but they needn't take exactly as long.
 - **The fleet must fit in memory,** with room left for queries. A million units of three parts take
   about 160 MB.
+- **`SCREEN` slows down with very many batches that aren't approved.** On a million parts that had
+  all failed, with half of the batches approved, it took 2 seconds for 1,000 batches and 4 for
+  10,000.
 - **Engineers share four turns** to run queries, and one engineer can take them all.
 
 ## What's proved, and what's tested
@@ -169,15 +216,19 @@ Reports:
   rejected for its order, unless the part that it names isn't known yet.
 
 Queries:
-- The parts behind `CURVE`, `RANK` and `COMPARE` are each part of that kind, market and batch in the
-  units that aren't excluded, exactly once, and no other. They're the same as if the excluded units
-  had never been stored.
+- The parts behind `CURVE`, `RANK`, `SCREEN` and `COMPARE` are each part of that kind, market and
+  batch in the units that aren't excluded, exactly once, and no other. They're the same as if the
+  excluded units had never been stored.
+- With `upto`, each part is cut at that age before it's counted or tested, so that all which came
+  through it look the same. A failure at exactly that age counts, and 200,000 cuts nothing.
 - A curve's `at_risk` and `failed` are exact at every age, and it gives a survival wherever some
   part is at risk. Past that, survival is 0 if the oldest parts all failed, and otherwise unknown.
 - The log-rank test is given the parts of one kind in one market, and in `COMPARE` just those of the
   two batches. A ranking's `parts`, `failed` and `observed` are exact, and so is the total that
   `expected` is a share of. That total and `observed` count failures at just the ages when both this
   batch and another had parts at risk.
+- In `SCREEN`, a row's counts are exact for its batch against just its baseline, and `baseline` is
+  the size of that. Its `expected` is worked out from no parts but its own and approved ones.
 - A batch has a `*` row just if it went to several markets, and that row's counts are the sums of
   its others.
 - `CURVE` and `COMPARE` are refused only if a batch has no parts, or both batches are the same,
@@ -191,17 +242,25 @@ Exclusions:
   or refused alike, and has the same effect, whether or not its unit is excluded.
 - `EXCLUDED` has each excluded unit once, with its market and its engineer, and no other.
 
+Approvals:
+- `APPROVE` and `UNAPPROVE` are accepted just if some unit, excluded or not, has had such a part,
+  and are only answered `OK` once the store says that it has saved the change. They set or clear
+  that batch's approval, keep the first engineer's name, and change no other approval and no unit.
+- No report, `EXCLUDE` or `INCLUDE` sets or clears an approval.
+- `APPROVED` has each approved batch once, with its engineer, and no other.
+
 Connections:
 - A connection saves reports only if it signed in as a gateway, and runs queries only if it signed
-  in as an engineer. It excludes or includes only as an engineer, in the name that it signed in
-  with.
+  in as an engineer. It excludes, includes, approves or unapproves only as an engineer, in the name
+  that it signed in with.
 - Each reply has gone out before the connection's next save or query starts.
 
 ### Checked as it runs
 
-- At every `RANK` and `MARKETS`: the list of markets or batches skips none and repeats none. Given
-  that check, it's proved that a ranking has one row for each batch in each market, counting just
-  the units that aren't excluded.
+- At every `RANK`, `SCREEN` and `MARKETS`: the list of markets or batches skips none and repeats
+  none. Given that check, it's proved that a ranking has one row for each batch in each market,
+  counting just the units that aren't excluded.
+- At every `APPROVE` and `UNAPPROVE`: the search for the batch skips no market.
 - At every save, as well as proved: no unit, failure or replacement is dropped or rewritten, and no
   meter goes back.
 
@@ -209,16 +268,21 @@ Connections:
 
 - The floating-point figures (survival, intervals, `expected`, `ratio` and `p`) and `evidence`,
   against a textbook trial, plain models and simulated fleets.
+- That `SCREEN`'s `expected`, `ratio` and `p` are those that `COMPARE` would give, and that it
+  answers within ten seconds on a million units in 1,000 batches.
 - Parsing requests, gathering reports into saves, passing each query to the code that answers it,
   and printing the answers.
-- That `RANK` answers whenever there are parts, the order of its rows, that no `*` row is repeated,
-  the ages that `CURVE` chooses, the rows of `SHOW` and `MARKETS`, and the order of `EXCLUDED`.
-  Drawn fleets with several markets, kinds and replacements are reported in any order while units
-  are excluded and included, and every query's answer is compared with a model's.
+- That `RANK` and `SCREEN` answer whenever there are parts, the order of their rows, that no `*` row
+  is repeated, the ages that `CURVE` chooses, the rows of `SHOW` and `MARKETS`, and the order of
+  `EXCLUDED` and `APPROVED`. Drawn fleets with several markets, kinds and replacements are reported
+  in any order while exclusions and approvals change, and every query's answer is compared with a
+  model's.
 - That whole answers are, word for word, as if excluded units had never been reported, and as if
-  included ones had never been excluded.
-- Matching a token to its name and role, and that refusing a token or a gateway's query, `EXCLUDE`
-  or `INCLUDE` reveals nothing.
-- That acknowledged reports, exclusions and inclusions survive crashes, power failures and a full
-  disk, and that those which several clients send at once all count.
-- That data from before there were exclusions opens with no unit excluded.
+  included ones had never been excluded. Likewise, that they don't depend on what becomes of a part
+  past `upto`, and that approvals change only those of `SCREEN` and `APPROVED`.
+- Matching a token to its name and role, and that refusing a token or an engineer's command from
+  a gateway reveals nothing.
+- That acknowledged reports, and changes to exclusions and approvals, survive crashes, power
+  failures and a full disk, and that those which several clients send at once all count.
+- That data from before there were exclusions opens with no unit excluded, and that data from before
+  there were approvals opens with its exclusions and nothing approved.
