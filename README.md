@@ -228,7 +228,7 @@ Queries:
   `expected` is a share of. That total and `observed` count failures at just the ages when both this
   batch and another had parts at risk.
 - In `SCREEN`, a row's counts are exact for its batch against just its baseline, and `baseline` is
-  the size of that. Its `expected` is worked out from no parts but its own and approved ones.
+  the size of that. The log-rank test is given no parts but the batch's own and approved ones.
 - A batch has a `*` row just if it went to several markets, and that row's counts are the sums of
   its others.
 - `CURVE` and `COMPARE` are refused only if a batch has no parts, or both batches are the same,
@@ -268,8 +268,8 @@ Connections:
 
 - The floating-point figures (survival, intervals, `expected`, `ratio` and `p`) and `evidence`,
   against a textbook trial, plain models and simulated fleets.
-- That `SCREEN`'s `expected`, `ratio` and `p` are those that `COMPARE` would give, and that it
-  answers within ten seconds on a million units in 1,000 batches.
+- That `SCREEN`'s `expected`, `ratio` and `p` are those that `COMPARE` would give against the
+  baseline alone, and that it answers within ten seconds on a million units in 1,000 batches.
 - Parsing requests, gathering reports into saves, passing each query to the code that answers it,
   and printing the answers.
 - That `RANK` and `SCREEN` answer whenever there are parts, the order of their rows, that no `*` row
