@@ -1,7 +1,10 @@
 # Notes
 
 ## Open questions
-None.
+- **Should `FITTED` list an excluded unit?** We assume so: it's a list of machines and not a figure,
+  a recall mustn't miss one, and leaving it out would show a gateway what's excluded (rule 10). But
+  its reports are known to be wrong, so its row may be too, and a machine that was reported again
+  under a new serial can be listed under both.
 
 ## Rules that must always hold
 1. Silence is never counted as a failure, or as further healthy running.
@@ -11,7 +14,8 @@ None.
 4. A batch is only ever compared with the same kind of part, in the same market, at the same age.
 5. A report that is sent twice counts once, and one that arrives late counts as if it were on time.
 6. A report that was acknowledged is never lost, and one that was rejected changes nothing.
-7. Only gateways can report, and only engineers can read the results.
+7. Only gateways can report, and only engineers can read the results, except that both may ask
+   `FITTED`.
 8. An excluded unit counts in no figure until an engineer includes it, whatever gateways send and
    across any crash.
 9. Excluding loses nothing: once the unit is included, every answer is as if it had never been
@@ -23,6 +27,9 @@ None.
 12. With `upto`, what becomes of a part past that age changes no figure.
 13. Only an engineer can change what's approved, and an acknowledged change survives any crash.
 14. Approvals change no answer but those of `SCREEN` and `APPROVED`.
+15. `FITTED` lists each unit in that market whose latest part of that kind is from that batch, just
+    once, and no other unit.
+16. Asking `FITTED` changes nothing.
 
 ## Other rules
 - Names are compared exactly, so `DE` and `de` are different markets.
@@ -42,7 +49,9 @@ None.
 - Rule 12 is about each part's own life. A replacement still counts from its own zero hours, even if
   the part before it was older than `upto`, and a report on a part that's older is still a reading
   of the meter for the unit's other parts.
-- `upto=hours` isn't counted as an argument, so `RANK upto=100` gets `ERR args`.
+- Where `upto=hours` is allowed, it isn't counted as an argument, so `RANK upto=100` gets
+  `ERR args`. To `FITTED` it's a word like any other, so `FITTED belt DE upto=100` gets
+  `ERR bad_name`.
 - An accepted `FAIL` or `REPLACE` is also a reading of the meter, so the unit's other parts count as
   observed until then.
 - A unit that has reported no hours is at risk at age zero only.
@@ -51,6 +60,7 @@ None.
   finish a line that it has begun.
 - The server closes the connection after any `ERR` before signing in, and after `ERR unknown` (which
   a blank line gets), `ERR too_long` and `ERR down`.
-- Four queries run at once, and one that has waited a minute for its turn gets `ERR busy`.
+- Four of the engineers' queries run at once, and four of the gateways', so neither takes the
+  other's turns. One that has waited a minute for its turn gets `ERR busy`.
 - Units are never removed, and all are held in memory. When that's nearly full, a report that adds
   data gets `ERR down`, and a query that doesn't fit has its connection reset.
