@@ -18,6 +18,7 @@ pub type Query =
   | rank_market(group: Group, terms: Terms)
   | rank_kind(kind: Name, terms: Terms)
   | compare(group: Group, first: Name, second: Name, upto: Hours)
+  | fitted(group: Group, batch: Name)
   | markets
   | excluded
   | approved
@@ -54,6 +55,7 @@ pub fn parse(line: [u8]) -> Request {
     ["CURVE", kind, market, batch, ..] =>
       :query(:curve(parse_group(kind, market), parse_name(batch), words[4..].map(parse_hours)))
     ["RANK" | "SCREEN" | "COMPARE", ..] => :query(parse_ranking(words))
+    ["FITTED", kind, market, batch] => :query(:fitted(parse_group(kind, market), parse_name(batch)))
     ["MARKETS"] => :query(:markets)
     ["EXCLUDED"] => :query(:excluded)
     ["EXCLUDE", serial] => :decision(:exclude(parse_name(serial)))
@@ -68,8 +70,8 @@ pub fn parse(line: [u8]) -> Request {
 }
 
 fn is_command(word: Str) -> Bool {
-  word is "UNIT" | "HOURS" | "FAIL" | "REPLACE" | "SHOW" | "CURVE" | "MARKETS" | "EXCLUDED"
-    | "EXCLUDE" | "INCLUDE" | "APPROVED" | "APPROVE" | "UNAPPROVE" | "QUIT"
+  word is "UNIT" | "HOURS" | "FAIL" | "REPLACE" | "SHOW" | "CURVE" | "FITTED" | "MARKETS"
+    | "EXCLUDED" | "EXCLUDE" | "INCLUDE" | "APPROVED" | "APPROVE" | "UNAPPROVE" | "QUIT"
 }
 
 // These queries may end with upto=hours, which can't be mistaken for a name.

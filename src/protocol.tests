@@ -69,6 +69,16 @@ test "the age comes last and just once, and stands in for no other argument" {
   expect parse("CURVE pump DE A upto=5") fails :bad_number
 }
 
+test "FITTED names just a kind, a market and a batch" {
+  expect parse("FITTED belt DE A") == :query(:fitted(Group { kind: "belt", market: "DE" }, "A"))
+  expect parse(
+    "FITTED{each("", " belt", " belt DE", " belt DE A B", " belt DE A upto=100")}"
+  ) fails :args
+  expect parse(
+    "FITTED {each("b! DE A", "belt * A", "belt DE A!", "belt DE upto=100")}"
+  ) fails :bad_name
+}
+
 test "an approval names just a kind and a batch" {
   command = each("APPROVE", "UNAPPROVE")
   expect parse("{command} pump P1") is :decision(_)

@@ -37,10 +37,16 @@ fn run(state: State, query: Query) -> Text {
       ranking_table(rankings.in_every_market(state, kind, terms), terms.against)
     :compare(group, first, second, upto) =>
       ranking_table(rankings.head_to_head(state, group, first, second, upto), :all)
+    :fitted(group, batch) => fitted_table(state, group, batch)
     :markets => markets_table(state)
     :excluded => exclusions_table(state)
     :approved => approvals_table(state)
   }
+}
+
+fn fitted_table(state: State, group: Group, batch: Name) -> Text {
+  rows = state.fitted(group, batch).map(each => "{each.serial} {each.number}")
+  format_table("serial number", rows)
 }
 
 fn markets_table(state: State) -> Text {

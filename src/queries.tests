@@ -66,6 +66,38 @@ test "EXCLUDED lists each unit that's set aside once, in order of serial" {
   expect ask(state, "EXCLUDED") == serials.map(serial => "{serial} FR ann")
 }
 
+test "a part is listed by FITTED until it's replaced, and its replacement under its own batch" {
+  var state = state_after(["UNIT W1 DE pump=A motor=B"])
+  if each(false, true) { expect decide(edit state, "EXCLUDE W1") == "OK\n" }
+  expect reply_to(state, "FITTED pump DE A") == "OK 1 serial number\nW1 1\n"
+  expect reply_to(state, "FITTED {each("pump DE B", "pump D A", "drum DE A")}")
+    == Rejection.no_data.reply()
+
+  steps: List<(Text, List<Text>, List<Text>)> = [
+    ("REPLACE W1 10 pump 1 B", [], ["W1 2"]),
+    ("FAIL W1 20 pump 2", [], ["W1 2"]),
+    ("REPLACE W1 20 pump 2 A", ["W1 3"], []),
+    ("REPLACE W1 20 pump 3 A", ["W1 4"], []),
+    ("REPLACE W1 10 pump 1 B", ["W1 4"], []),
+    ("REPLACE W1 30 motor 1 A", ["W1 4"], []),
+  ]
+  for (line, from_a, from_b) in steps {
+    expect tell(edit state, line) == "OK\n"
+    expect ask(state, "FITTED pump DE A") == from_a and ask(state, "FITTED pump DE B") == from_b
+  }
+}
+
+test "FITTED is in order of serial, whichever units are excluded" {
+  serials = ["W", "W-", "W10", "W2", "W_", "w"]
+  var state = State()
+  for serial in reverse serials {
+    expect tell(edit state, "UNIT {serial} DE pump=A") == "OK\n"
+    if each(false, true) { expect decide(edit state, "EXCLUDE {serial}") == "OK\n" }
+  }
+
+  expect ask(state, "FITTED pump DE A") == serials.map(serial => "{serial} 1")
+}
+
 // ## Against a model of the real machines
 
 fn expect_curves_match(state: State, fleet: Fleet) {
@@ -125,6 +157,23 @@ fn expect_approvals_match(state: State, fleet: Fleet) {
   expect ask(state, "APPROVED") == rows.sorted()
 }
 
+fn expect_fitted_match(state: State, fleet: Fleet) {
+  reported = fleet.parts.group_by(part => "{part.kind} {part.market} {part.batch}")
+  for kind in fleets.kinds {
+    for market in fleets.markets {
+      for batch in fleets.batches {
+        names: Text = "{kind} {market} {batch}"
+        if reported.get(names) is some(parts) {
+          rows = parts.filter(part => part.is_fitted).map(part => "W{part.machine} {part.number}")
+          expect ask(state, "FITTED {names}") == rows.sorted()
+        } else {
+          expect reply_to(state, "FITTED {names}") == Rejection.no_data.reply()
+        }
+      }
+    }
+  }
+}
+
 type Machine = Int where 0 <= it <= 2
 type Kind = pump | motor
 type Batch = a | b
@@ -154,6 +203,7 @@ test "a fleet's reports give the right answers, in any order and however often t
   state = fleet.delivered_in_any_order(edit rng)
   expect_units_match(state, fleet)
   expect_curves_match(state, fleet)
+  expect_fitted_match(state, fleet)
   expect_markets_match(state, fleet)
   expect_exclusions_match(state, fleet)
   expect_approvals_match(state, fleet)

@@ -1,12 +1,12 @@
 // The stored data, and the rule that every change to it has to follow.
-part approvals, listings
+part approvals, fitted, listings
 
 import server/saved_state
 import server/store
 import ./list_lemmas
 import ./parts { Life }
 import ./rejection { Rejection }
-import ./slots { Slot }
+import ./slots { PartNumber, Slot }
 import ./units { Event, Unit }
 import ./values { Hours, Name }
 
@@ -21,8 +21,9 @@ type BatchKey = (Name, Name, Name)
 // The excluded units all share one key, so a walk finds them in order of serial number.
 const excluded_key = 0
 
-// No figure comes from `excluded_batch`, but a batch that's only there can still be approved. It
-// also keeps excluded units' reports about as slow as others, since indexing is most of the work.
+// No figure comes from `excluded_batch`, but FITTED lists its units, and a batch that's only there
+// can still be approved. It also keeps excluded units' reports about as slow as others, since
+// indexing is most of the work.
 data UnitIndexes {
   batch: store.Index<BatchKey>,
   excluded_batch: store.Index<BatchKey>,

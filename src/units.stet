@@ -205,6 +205,12 @@ fn Unit.find_slot(self, kind: Name) -> Int {
   @slots.find_where(slot => slot.kind == kind) else fail Rejection.no_part
 }
 
+// The number of the unit's latest part of this kind, if that's from this batch. It may have failed.
+pub fn Unit.fitted_number(self, kind: Name, batch: Name) -> PartNumber? {
+  slot = try @slots.first_where(each => each.kind == kind)
+  if slot.parts.last()?.batch == batch { slot.parts.size } else { none }
+}
+
 // A life for each part of this kind and batch, from whichever slot.
 pub spec fn Unit.lives_of(self, kind: Name, batch: Name) -> [Life] {
   @slots.flat_map(slot => @lives_in(slot, kind, batch))
