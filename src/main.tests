@@ -75,7 +75,7 @@ test "a client has 30 seconds in all to sign in, however it spreads out its line
   })
 }
 
-test "a gateway can't read, and an engineer can't report" {
+test "a gateway can't read results, and an engineer can't report" {
   with_server(() => {
     expect send("gateway", "UNIT W1 DE pump=P1\nSHOW W1\n") == "OK\n{Rejection.denied.reply()}"
     expect reply_to("FAIL W1 5 pump 1") == Rejection.denied.reply()
@@ -84,7 +84,7 @@ test "a gateway can't read, and an engineer can't report" {
 }
 
 // A gateway has to learn nothing from a refusal, not even whether a batch has any parts.
-test "every query from a gateway gets the same refusal, whatever is stored" {
+test "every query from a gateway but FITTED gets the same refusal, whatever is stored" {
   with_server(() => {
     if each(false, true) {
       reports = "UNIT W1 DE pump=P1\nUNIT W2 DE pump=P2\nFAIL W1 5 pump 1\n"
@@ -734,5 +734,21 @@ test "data that was saved before there were approvals opens with its exclusions,
     start([])
     expect ask("APPROVED") == ["valve N ann"]
     expect ask("EXCLUDED") == ["V10 FR bob"]
+  })
+}
+
+// ## Listing the machines that have a batch in them
+
+test "a gateway's FITTED is the same whichever units are excluded" {
+  with_server(() => {
+    reports = "UNIT W1 DE pump=A\nUNIT W2 DE pump=A\nUNIT W3 DE pump=B\nREPLACE W3 5 pump 1 A\n"
+    expect send("gateway", reports) == "OK\n".repeat(4)
+    for serial in ["W1", "W2", "W3"] {
+      if each(false, true) { expect reply_to("EXCLUDE {serial}") == "OK\n" }
+    }
+
+    expect send("gateway", "FITTED pump DE A\n") == "OK 3 serial number\nW1 1\nW2 1\nW3 2\n"
+    expect send("gateway", "FITTED pump DE B\n") == "OK 0 serial number\n"
+    expect send("gateway", "FITTED pump DE C\n") == Rejection.no_data.reply()
   })
 }

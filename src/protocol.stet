@@ -11,7 +11,7 @@ pub type Request = report(Report) | query(Query) | decision(Decision) | quit
 // What a gateway tells the server.
 pub type Report = register(serial: Name, unit: Unit) | record(serial: Name, at: Hours, event: Event)
 
-// What an engineer asks it.
+// What an engineer asks it. A gateway may only ask `fitted`.
 pub type Query =
   | show(serial: Name)
   | curve(group: Group, batch: Name, ages: List<Hours>)

@@ -1,6 +1,7 @@
-// Answers engineers' queries. Each answer is a table.
+// Answers queries. Each answer is a table.
 import cores
 import server/slots
+import ./access { Role }
 import ./curves { Curve, Point }
 import ./protocol { Query }
 import ./rankings { Against, Comparison, Finding }
@@ -9,13 +10,14 @@ import ./state { database, Group, State }
 import ./units { Unit }
 import ./values { Hours, Name }
 
-// A query may hold every life of a market in memory, so only a few run at once.
+// A query may hold every life of a market in memory, so only a few run at once. Each role has its
+// own turns, so gateways can't lock the engineers out, or have their reports wait behind rankings.
 const max_running = 4
 const max_wait = 1m
 
 // Answers from what was on disk at one moment. Gateways go on reporting meanwhile.
-pub fn read(query: Query) -> Text {
-  reply = slots.run_when_free("queries", () => max_running, max_wait, () => {
+pub fn read(query: Query, role: Role) -> Text {
+  reply = slots.run_when_free("{role.name} queries", () => max_running, max_wait, () => {
     snapshot = database.state()
     cores.compute(() => answer(snapshot, query)) else fail Rejection.busy
   })

@@ -1,4 +1,7 @@
 import random
+import system { FakeDisk }
+import tasks
+import server/saved_state
 import ./fleets { Fleet }
 import ./helpers { ask, decide, reply_to, state_after, tell }
 
@@ -96,6 +99,23 @@ test "FITTED is in order of serial, whichever units are excluded" {
   }
 
   expect ask(state, "FITTED pump DE A") == serials.map(serial => "{serial} 1")
+}
+
+test "when one role's turns are all taken, the other's queries are still answered"
+    with Fs, Disk, FileInfo, FileControl = FakeDisk.new(),
+      saved_state.Store = database.open_in("data") {
+  (taken, free) = each((Role.gateway, Role.engineer), (Role.engineer, Role.gateway))
+  query = Query.fitted(Group { kind: "pump", market: "DE" }, "A")
+  _ = tasks.all(
+    () => tasks.map_index(max_running, _ => {
+      slots.run_when_free("{taken.name} queries", () => max_running, 1s, () => tasks.sleep(1h))
+    }),
+    () => {
+      _ = tasks.sleep(1s)
+      expect read(query, free) == Rejection.no_data.reply()
+      expect read(query, taken) fails :busy
+    },
+  )
 }
 
 // ## Against a model of the real machines

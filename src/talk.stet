@@ -24,7 +24,9 @@ pub const options: listener.Options = listener.Options {
 
 pub fn handle_connection(edit connection: listener.Connection, access: Access) {
   claim before reports.save(_) { has_signed_in_as(:gateway) }
-  claim before queries.read(_) { has_signed_in_as(:engineer) }
+  claim before queries.read(query, role) {
+    has_signed_in_as(role) and (role is :engineer or query is :fitted(_, _))
+  }
 
   // Only an engineer can make a decision, and only in their own name.
   claim before decisions.save(_, by) {
@@ -34,7 +36,7 @@ pub fn handle_connection(edit connection: listener.Connection, access: Access) {
   // Saving and querying can be slow, or be killed, so no reply is left waiting behind either.
   claim before reports.save(_) { has_flushed_replies() }
   claim before decisions.save(_, _) { has_flushed_replies() }
-  claim before queries.read(_) { has_flushed_replies() }
+  claim before queries.read(_, _) { has_flushed_replies() }
 
   client = sign_in(edit connection, access) catch Rejection(rejection) {
     return connection.send(rejection.reply())
@@ -79,7 +81,8 @@ fn serve_request(edit connection: listener.Connection, client: Client) -> Text? 
 
   match (protocol.parse(connection.read_line(max_line_size)), client.role) {
     (:report(report), :gateway) => reports.save(gather_reports(edit connection, report))
-    (:query(query), :engineer) => queries.read(query)
+    (:query(query), :engineer) => queries.read(query, :engineer)
+    (:query(query), :gateway) if query is :fitted(_, _) => queries.read(query, :gateway)
     (:decision(decision), :engineer) => decisions.save(decision, client.name)
     (:report(_), :engineer) | (:query(_) | :decision(_), :gateway) => fail Rejection.denied
     (:quit, _) => none
