@@ -2,7 +2,7 @@
 import tasks
 import server/scenarios {
   checkpoint, close, day, kill, move_clock, wait, power_loss, send_sigterm, set_disk_fault, start,
-  write_bytes,
+  write_bytes, write_bytes_until,
 }
 import ./helpers
 import ./rejection { Rejection }
@@ -750,5 +750,109 @@ test "a gateway's FITTED is the same whichever units are excluded" {
     expect send("gateway", "FITTED pump DE A\n") == "OK 3 serial number\nW1 1\nW2 1\nW3 2\n"
     expect send("gateway", "FITTED pump DE B\n") == "OK 0 serial number\n"
     expect send("gateway", "FITTED pump DE C\n") == Rejection.no_data.reply()
+  })
+}
+
+const belt_fleet = """
+  UNIT K1 DE belt=A hose=B
+  UNIT K2 DE belt=A
+  UNIT K3 DE belt=A
+  UNIT K4 DE belt=B hose=A
+  UNIT K5 FR belt=A
+  UNIT K10 DE belt=A
+  HOURS K1 500
+  FAIL K2 200 belt 1
+  FAIL K3 100 belt 1
+  REPLACE K3 100 belt 1 B
+
+  """
+
+// An engineer and a gateway both ask, and have to get the same reply.
+fn reply_to_both(query: Str) -> Text {
+  sign_in("asking gateway", gateway_token)
+  reply = send("asking gateway", "{query}\n")
+  close("asking gateway")
+  expect reply_to(query) == reply
+  reply
+}
+
+fn ask_both(query: Str) -> List<Text> { helpers.rows_of(reply_to_both(query)) }
+
+fn expect_fitted_refusals() {
+  for names in ["belt DE Z", "belt IT A", "hose FR A"] {
+    expect reply_to_both("FITTED {names}") == Rejection.no_data.reply()
+  }
+
+  expect reply_to_both("FITTED belt DE") == Rejection.args.reply()
+  expect reply_to_both("FITTED belt DE A upto=100") == Rejection.args.reply()
+  expect reply_to_both("FITTED belt * A") == Rejection.bad_name.reply()
+
+  sign_in("gateway again", gateway_token)
+  expect send("gateway again", "SHOW K1\nCURVE belt DE A\nRANK belt\n")
+    == Rejection.denied.reply().repeat(3)
+  expect send("stranger", "FITTED belt DE A\n") == Rejection.auth.reply()
+}
+
+test "engineers and gateways follow a recall, across late reports and a crash" {
+  with_server(() => {
+    expect send("gateway", belt_fleet) == "OK\n".repeat(10)
+    expect reply_to_both("FITTED belt DE A") == "OK 3 serial number\nK1 1\nK10 1\nK2 1\n"
+    expect ask_both("FITTED belt DE B") == ["K3 2", "K4 1"]
+    expect ask_both("FITTED belt FR A") == ["K5 1"]
+    expect ask_both("FITTED hose DE A") == ["K4 1"]
+
+    // The answer takes in the reports that were sent just ahead of it.
+    refitted = "OK 4 serial number\nK1 2\nK10 1\nK2 1\nK4 2\n"
+    expect send("gateway", "REPLACE K1 600 belt 1 A\nREPLACE K4 50 belt 1 A\nFITTED belt DE A\n")
+      == "OK\nOK\n{refitted}"
+
+    expect send("gateway", "REPLACE K5 0 belt 1 B\n") == "OK\n"
+    expect reply_to_both("FITTED belt FR A") == "OK 0 serial number\n"
+    expect ask_both("FITTED belt FR B") == ["K5 2"]
+
+    expect send("gateway", "FAIL K1 550 belt 1\nREPLACE K3 100 belt 1 B\n") == "OK\nOK\n"
+    kill()
+    start([])
+    expect reply_to_both("FITTED belt DE A") == refitted
+    expect ask_both("FITTED belt DE B") == ["K3 2"]
+    expect_fitted_refusals()
+  })
+}
+
+// `send` returns at the first pause in the replies, but this quits and waits for them all.
+fn send_last(connection: Str, text: Str) -> Text {
+  write_bytes_until(connection, "{text}QUIT\n", 10s, reply => reply.is_closed())
+    .bytes()
+    .utf8_lossy()
+}
+
+test "when gateways swap parts while units are excluded, each FITTED has its own gateway's swap" {
+  with_server(() => {
+    expect send("gateway", "UNIT W1 DE pump=A\nUNIT W2 DE pump=A\nUNIT W3 DE pump=A\n")
+      == "OK\n".repeat(3)
+    sign_in("other", gateway_token)
+    sign_in("ann", engineer_token)
+    requests = [
+      ("gateway", "REPLACE W1 5 pump 1 B\nFITTED pump DE A\nREPLACE W1 6 pump 2 A\n"),
+      ("other", "REPLACE W2 5 pump 1 B\nFITTED pump DE A\n"),
+      ("ann", "EXCLUDE W3\nEXCLUDE W1\nINCLUDE W3\n"),
+    ]
+    replies = simulate(only: [], () => tasks.map(requests, ((name, text)) => send_last(name, text)))
+
+    expect replies[0] is "OK\nOK 2 serial number\nW2 1\nW3 1\nOK\n"
+      | "OK\nOK 1 serial number\nW3 1\nOK\n"
+    expect replies[1].strip_prefix("OK\n") is some(answer)
+      and helpers.rows_of(answer).join(", ") is "W1 1, W3 1" | "W3 1" | "W1 3, W3 1"
+    expect replies[2] == "OK\n".repeat(3)
+    expect ask_both("FITTED pump DE A") == ["W1 3", "W3 1"]
+  })
+}
+
+test "FITTED is answered from data that an older version saved, with no room to write" {
+  with_server_on(unapproved_data, () => {
+    set_disk_fault(:full, optional: true)
+    expect ask_both("FITTED valve DE P") == ["V2 2", "V5 1", "V6 1"]
+    expect ask_both("FITTED valve FR N") == ["V10 1"]
+    expect ask("EXCLUDED") == ["V10 FR bob"]
   })
 }

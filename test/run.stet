@@ -43,8 +43,8 @@ fn decide(port: net.Port, command: Str, subjects: [Text]) {
   send_changes(port, engineer_token, subjects.map(subject => "{command} {subject}\n").join(""))
 }
 
-fn ask(port: net.Port, query: Str) -> List<Text> {
-  var rows = converse(port, engineer_token, "{query}\n")
+fn ask(port: net.Port, query: Str, token: Str = engineer_token) -> List<Text> {
+  var rows = converse(port, token, "{query}\n")
   heading = rows.remove(0)
   if not heading.starts_with("OK {rows.size} ") { panic("a query's answer isn't whole") }
   rows
@@ -134,6 +134,25 @@ fn check_screening(port: net.Port) {
   }
 }
 
+const recalled_units = 100_000
+
+fn check_recall(port: net.Port) {
+  serials = List.filled_by(recalled_units, i => "L{(i + 1).zero_pad(6)}")
+  report(port, serials.map(serial => "UNIT {serial} ES belt=A\n").join(""))
+
+  for token in [engineer_token, gateway_token] {
+    started = Clock.monotonic()
+    rows = ask(port, "FITTED belt ES A", token)
+    if Clock.monotonic() - started > 10s { panic("FITTED took over ten seconds") }
+    if rows != serials.map(serial => "{serial} 1") { panic("FITTED lists the wrong units") }
+  }
+
+  name = longest_name(0)
+  if ask(port, "FITTED {name} {name} {longest_name(99)}", gateway_token) != ["{name} 100"] {
+    panic("the largest unit's last part isn't listed")
+  }
+}
+
 fn start_server(port: net.Port) -> exec.Child {
   program = Env.get("PROGRAM") else panic("PROGRAM isn't set")
   command = exec.any_program(program, ["--listen", "127.0.0.1:{port}", "--tokens", "tokens"])
@@ -170,5 +189,6 @@ fn main() {
   _ = tasks.map_index(engineers, _ => check_fleet(port))
   if ask(port, "SHOW {longest_name(0)}").size != 3_200 { panic("the largest unit lost a part") }
   check_screening(port)
+  check_recall(port)
   stop_server(restarted)
 }
