@@ -1,5 +1,6 @@
 // Answers queries. Each answer is a table.
 import cores
+import server/saved_state
 import server/slots
 import ./access { Role }
 import ./curves { Curve, Point }
@@ -17,6 +18,8 @@ const max_wait = 1m
 
 // Answers from what was on disk at one moment. Gateways go on reporting meanwhile.
 pub fn read(query: Query, role: Role) -> Text {
+  claim never uses saved_state.Database.change  // Asking changes nothing.
+
   reply = slots.run_when_free("{role.name} queries", () => max_running, max_wait, () => {
     snapshot = database.state()
     cores.compute(() => answer(snapshot, query)) else fail Rejection.busy

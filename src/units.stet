@@ -205,10 +205,49 @@ fn Unit.find_slot(self, kind: Name) -> Int {
   @slots.find_where(slot => slot.kind == kind) else fail Rejection.no_part
 }
 
+// Whether the part of this kind and number is from this batch, and none has come after it.
+pub spec fn Unit.has_fitted(self, kind: Name, batch: Name, number: Int) -> Bool {
+  any slot in @slots {
+    slot.kind == kind and slot.part(number)?.batch == batch and slot.part(number + 1) is none
+  }
+}
+
 // The number of the unit's latest part of this kind, if that's from this batch. It may have failed.
 pub fn Unit.fitted_number(self, kind: Name, batch: Name) -> PartNumber? {
+  claim every number: PartNumber { (result == number) == @has_fitted(kind, batch, number) }
+
   slot = try @slots.first_where(each => each.kind == kind)
   if slot.parts.last()?.batch == batch { slot.parts.size } else { none }
+}
+
+// Nobody is sent to swap a part that a REPLACE has already taken out.
+pub proof fn replaced_part_is_not_fitted(
+  unit: Unit,
+  at: Hours,
+  kind: Name,
+  number: PartNumber,
+  batch: Name,
+  new_batch: Name,
+) {
+  require unit.shows(at, :replacement(kind, number, new_batch))
+
+  claim not unit.has_fitted(kind, batch, number)
+}
+
+// A recall misses no machine: a part stays fitted through every report but its own REPLACE.
+pub proof fn only_replacing_ends_a_fitting(
+  unit: Unit,
+  at: Hours,
+  event: Event,
+  kind: Name,
+  number: PartNumber,
+  batch: Name,
+) {
+  require unit.has_fitted(kind, batch, number)
+
+  claim if unit.after(at, event) is some(later) and not later.has_fitted(kind, batch, number) {
+    event is :replacement(named, replaced, _) and named == kind and replaced == number
+  }
 }
 
 // A life for each part of this kind and batch, from whichever slot.
