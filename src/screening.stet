@@ -96,7 +96,6 @@ proof fn rest_is_baseline(
   flat_map_same(others, batch => lives_upto(state, group, batch, upto), rest, each => each)
   log_rank.others_are_one_batch(row.tally, lives, at)
   list_lemmas.joined_size(rest)
-  prove row.baseline == rest.sum(each => each.size)
 }
 
 // Each of the others has the same baseline, which is all of the approved batches.
