@@ -57,6 +57,29 @@ DE NEW 100 10 10 5.36 10.51 0.004646 moderate 100
 DE OLD 100 1 0 0.00 - - untested 0
 ```
 
+To recall a batch, an engineer or a gateway can list the machines that still have it. Here `K2`'s
+belt has failed but is still in, `K3`'s was swapped for another batch's, and `K10` got a second one
+from `A`.
+
+```bash
+talk $GATEWAY <<END | tail -n 4
+UNIT K1 DE belt=A
+UNIT K2 DE belt=A
+UNIT K3 DE belt=A
+UNIT K10 DE belt=A
+FAIL K2 200 belt 1
+REPLACE K3 100 belt 1 B
+REPLACE K10 600 belt 1 A
+FITTED belt DE A
+END
+```
+```text
+OK 3 serial number
+K1 1
+K10 2
+K2 1
+```
+
 ## The protocol
 
 A request is one line of words, of at most 8,192 bytes. The first is `AUTH token`, and `QUIT` ends
@@ -86,6 +109,8 @@ send it again after the `UNIT` or `REPLACE` that it needs.
 
 The figures are only fair if gateways keep to the [limits](#limits) on what they send, and when.
 
+The only query that a gateway may ask is [`FITTED`](#recalling-a-batch).
+
 ### Engineers
 
 An answer is `OK`, the number of rows and the names of the columns, and then a line for each row.
@@ -100,6 +125,7 @@ An answer is `OK`, the number of rows and the names of the columns, and then a l
 | `COMPARE kind market batch batch` | Two batches against just each other |
 | `CURVE kind market batch [hours …]` | The curve at those ages, or else at zero, each failure and its end |
 | `SHOW serial` | Each part that a unit has had, its own hours, and how it was last seen |
+| `FITTED kind market batch` | The units that [have such a part in them now](#recalling-a-batch), and its number |
 | `EXCLUDED` | The units that are set aside, in order of serial, with each one's market and who excluded it |
 | `APPROVED` | The approved batches, in order of kind and then batch, with who approved each |
 
@@ -153,6 +179,19 @@ failure at exactly that age counts.
 **Choose the approved batches and the age before you look at the figures.** Choosing either
 afterwards overstates the evidence, since `evidence` can't allow for the choices that you tried.
 
+### Recalling a batch
+
+`FITTED kind market batch` lists the units in that market whose latest part of that kind is from
+that batch. Both engineers and gateways may ask it. `number` is the part's number, as a `REPLACE`
+would name it. The rows are in order of serial, character by character, so `K10` comes before `K2`.
+
+A part is fitted until a `REPLACE` takes it out, even if it has failed, or its unit has gone quiet
+or is excluded. A replacement is listed under its own batch. The answer takes in every report that
+has been acknowledged, and those accepted earlier on the same connection.
+
+If every such part has been replaced, the answer has no rows. If no unit in that market has ever had
+one, it's `ERR no_data`, so a mistyped batch can't pass for a finished recall.
+
 ### When a unit's reports are wrong
 
 Nobody may rewrite a report, but an engineer can take its whole unit out of the figures.
@@ -166,9 +205,10 @@ Nobody may rewrite a report, but an engineer can take its whole unit out of the 
 command changes nothing, so `EXCLUDED` names the engineer whose `EXCLUDE` took effect. An unknown
 serial gets `ERR no_unit`.
 
-`SHOW` still shows an excluded unit, and its reports are accepted, refused and saved as usual. None
-of them brings it back. To have the machine count again, a gateway can report its true history under
-a new serial. Then leave the old one excluded, or the machine counts twice.
+`SHOW` and `FITTED` still show an excluded unit, and its reports are accepted, refused and saved as
+usual. None of them brings it back. To have the machine count again, a gateway can report its true
+history under a new serial. Then leave the old one excluded, or the machine counts twice. `FITTED`
+goes by each serial's own reports, so it may list both.
 
 **Exclude a unit only because its reports are wrong.** Excluding units just because they failed
 makes a batch look better than it is.
@@ -189,11 +229,13 @@ makes a batch look better than it is.
 - **A gateway that times its replies might tell which units are excluded.** The replies themselves
   are the same, but they needn't take exactly as long.
 - **The fleet must fit in memory,** with room left for queries. A million units of three parts take
-  about 160 MB.
+  about 160 MB. Listing a million with the longest serials by `FITTED` took about a second, and
+  400 MB more.
 - **`SCREEN` slows down with very many batches that aren't approved.** On a million parts that had
   all failed, with half of the batches approved, it took 2 seconds for 1,000 batches and 4 for
   10,000.
-- **Engineers share four turns** to run queries, and one engineer can take them all.
+- **Engineers share four turns** to run queries, and one engineer can take them all. Gateways share
+  another four in the same way.
 
 ## What's proved, and what's tested
 
@@ -234,6 +276,14 @@ Queries:
 - `CURVE` and `COMPARE` are refused only if a batch has no parts, or both batches are the same,
   unless the server is busy or short of memory.
 
+Recalls:
+- `FITTED` has each unit in that market whose latest part of that kind is from that batch, just once
+  and with that part's number, and no other unit. They're in order of serial.
+- A part that a `REPLACE` has taken out is never listed, and no other report takes one off the list.
+- It gets `ERR no_data` just if no unit in that market has ever had such a part, unless the server
+  is busy or short of memory.
+- The list is the same whichever units are excluded, and asking for it changes no stored data.
+
 Exclusions:
 - `EXCLUDE` and `INCLUDE` are accepted just if the unit is known, and are only answered `OK` once
   the store says that it has saved the change. They set or clear that unit's exclusion, keep the
@@ -251,8 +301,8 @@ Approvals:
 
 Connections:
 - A connection saves reports only if it signed in as a gateway, and runs queries only if it signed
-  in as an engineer. It excludes, includes, approves or unapproves only as an engineer, in the name
-  that it signed in with.
+  in as an engineer, except that a gateway may run `FITTED`. It excludes, includes, approves or
+  unapproves only as an engineer, in the name that it signed in with.
 - Each reply has gone out before the connection's next save or query starts.
 
 ### Checked as it runs
@@ -270,6 +320,8 @@ Connections:
   against a textbook trial, plain models and simulated fleets.
 - That `SCREEN`'s `expected`, `ratio` and `p` are those that `COMPARE` would give against the
   baseline alone, and that it answers within ten seconds on a million units in 1,000 batches.
+- That `FITTED` takes in the reports that were acknowledged or sent just ahead of it, that it lists
+  100,000 units within ten seconds, and that neither role takes the other's turns.
 - Parsing requests, gathering reports into saves, passing each query to the code that answers it,
   and printing the answers.
 - That `RANK` and `SCREEN` answer whenever there are parts, the order of their rows, that no `*` row
@@ -277,9 +329,9 @@ Connections:
   `EXCLUDED` and `APPROVED`. Drawn fleets with several markets, kinds and replacements are reported
   in any order while exclusions and approvals change, and every query's answer is compared with a
   model's.
-- That whole answers are, word for word, as if excluded units had never been reported, and as if
-  included ones had never been excluded. Likewise, that they don't depend on what becomes of a part
-  past `upto`, and that approvals change only those of `SCREEN` and `APPROVED`.
+- That whole answers with figures are, word for word, as if excluded units had never been reported,
+  and as if included ones had never been excluded. Likewise, that they don't depend on what becomes
+  of a part past `upto`, and that approvals change only those of `SCREEN` and `APPROVED`.
 - Matching a token to its name and role, and that refusing a token or an engineer's command from
   a gateway reveals nothing.
 - That acknowledged reports, and changes to exclusions and approvals, survive crashes, power
