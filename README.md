@@ -239,8 +239,15 @@ makes a batch look better than it is.
 
 ## What's proved, and what's tested
 
-The proofs begin at a request that has been parsed, and end at the numbers that an answer is printed
-from. They take the store's word for what its tables and indexes do.
+The proofs cover what one report or command does, the choice of its reply, and the counts and lists
+in a query's answer. They take the store's word for what its tables and indexes do. The rules below
+also rely on two jobs that are only tested:
+
+- **Getting a request in and its reply out:** parsing it, passing it unchanged to the code that
+  carries it out, and printing and sending the reply that was chosen.
+- **Working through the reports that have arrived:** carrying out each in its turn, doing nothing
+  else, and giving each its own reply. Two things are proved even here: every report that gets `OK`
+  is stored, and none undoes another.
 
 ### Proved, for every input
 
@@ -248,9 +255,9 @@ Reports:
 - A part counts as failed only if a report named it as failed. Its hours stop at its failure, its
   removal or its unit's highest reading, and only reports change what's known of it.
 - A replacement starts at zero hours in its own batch, and shares no hours with the part before it.
-- A report is accepted just if its unit and part are known, it contradicts nothing and it's within
-  the limits. It's then stored under its serial number, and changes no other unit or kind of part.
-  One that's rejected changes nothing.
+- A report is accepted just if it contradicts nothing, it's within the limits and, except for a
+  `UNIT`, its unit and part are known. It's then stored under its serial number, and changes no
+  other unit or kind of part. One that's rejected changes nothing.
 - No report undoes one that was accepted before it. A report is only answered `OK` if it was
   accepted, and once the store says that it has saved the change.
 - A report that's sent again is accepted and changes nothing. The same accepted `HOURS`, `FAIL` and
@@ -261,18 +268,16 @@ Queries:
 - The parts behind `CURVE`, `RANK`, `SCREEN` and `COMPARE` are each part of that kind, market and
   batch in the units that aren't excluded, exactly once, and no other. They're the same as if the
   excluded units had never been stored.
-- With `upto`, each part is cut at that age before it's counted or tested, so that all which came
-  through it look the same. A failure at exactly that age counts, and 200,000 cuts nothing.
+- With `upto`, a part that ran for longer is counted as having run just that long without failing.
+  A failure at exactly that age counts, and `upto=200000` changes no count.
 - A curve's `at_risk` and `failed` are exact at every age, and it gives a survival wherever some
   part is at risk. Past that, survival is 0 if the oldest parts all failed, and otherwise unknown.
-- The log-rank test is given the parts of one kind in one market, and in `COMPARE` just those of the
-  two batches. A ranking's `parts`, `failed` and `observed` are exact, and so is the total that
-  `expected` is a share of. That total and `observed` count failures at just the ages when both this
-  batch and another had parts at risk.
-- In `SCREEN`, a row's counts are exact for its batch against just its baseline, and `baseline` is
-  the size of that. The log-rank test is given no parts but the batch's own and approved ones.
-- A batch has a `*` row just if it went to several markets, and that row's counts are the sums of
-  its others.
+- A batch is held against the same kind of part in the same market: the other batches in `RANK`,
+  just the one named in `COMPARE`, and just its baseline in `SCREEN`. That's proved for the counts
+  `parts`, `failed`, `observed` and `baseline`, which are exact. For `expected`, `ratio`, `p` and
+  `evidence`, it's only tested.
+- A ranking of every market has a `*` row for a batch just if it has rows in several markets. That
+  row's counts are the sums of theirs.
 - `CURVE` and `COMPARE` are refused only if a batch has no parts, or both batches are the same,
   unless the server is busy or short of memory.
 
@@ -310,20 +315,20 @@ Connections:
 - At every `RANK`, `SCREEN` and `MARKETS`: the list of markets or batches skips none and repeats
   none. Given that check, it's proved that a ranking has one row for each batch in each market,
   counting just the units that aren't excluded.
-- At every `APPROVE` and `UNAPPROVE`: the search for the batch skips no market.
+- At every `APPROVE` and `UNAPPROVE`: the search for the batch skips no market. The proof of when
+  they're accepted rests on that check.
 - At every save, as well as proved: no unit, failure or replacement is dropped or rewritten, and no
   meter goes back.
 
 ### Only tested
 
+Besides the two jobs above:
 - The floating-point figures (survival, intervals, `expected`, `ratio` and `p`) and `evidence`,
   against a textbook trial, plain models and simulated fleets.
 - That `SCREEN`'s `expected`, `ratio` and `p` are those that `COMPARE` would give against the
   baseline alone, and that it answers within ten seconds on a million units in 1,000 batches.
 - That `FITTED` takes in the reports that were acknowledged or sent just ahead of it, that it lists
   100,000 units within ten seconds, and that neither role takes the other's turns.
-- Parsing requests, gathering reports into saves, passing each query to the code that answers it,
-  and printing the answers.
 - That `RANK` and `SCREEN` answer whenever there are parts, the order of their rows, that no `*` row
   is repeated, the ages that `CURVE` chooses, the rows of `SHOW` and `MARKETS`, and the order of
   `EXCLUDED` and `APPROVED`. Drawn fleets with several markets, kinds and replacements are reported
@@ -332,8 +337,8 @@ Connections:
 - That whole answers with figures are, word for word, as if excluded units had never been reported,
   and as if included ones had never been excluded. Likewise, that they don't depend on what becomes
   of a part past `upto`, and that approvals change only those of `SCREEN` and `APPROVED`.
-- Matching a token to its name and role, and that refusing a token or an engineer's command from
-  a gateway reveals nothing.
+- Matching a token to its name and role, that each role is let through to its own commands, and that
+  refusing a token or an engineer's command from a gateway reveals nothing.
 - That acknowledged reports, and changes to exclusions and approvals, survive crashes, power
   failures and a full disk, and that those which several clients send at once all count.
 - That data from before there were exclusions opens with no unit excluded, and that data from before
