@@ -23,6 +23,20 @@ pub fn state_after(lines: [Str]) -> State {
   state
 }
 
+// Reports `size` units that have run for `hours`, with `failed` failures spread evenly over those.
+// `names` is a kind, a market and a batch, and "pump DE A" gets the serials pump/DE/A/1 and so on.
+pub fn report_fleet(edit state: State, names: Str, size: Int, hours: Int, failed: Int) {
+  [kind, market, batch] = names.words().list() else panic("a fleet has three names")
+  for i in 1..=size {
+    serial: Text = "{kind}/{market}/{batch}/{i}"
+    expect tell(edit state, "UNIT {serial} {market} {kind}={batch}") == "OK\n"
+    expect tell(edit state, "HOURS {serial} {hours}") == "OK\n"
+    if i <= failed {
+      expect tell(edit state, "FAIL {serial} {hours * i / failed} {kind} 1") == "OK\n"
+    }
+  }
+}
+
 pub fn reply_to(state: State, line: Str) -> Text {
   :query(query) = protocol.parse(line) else panic("this isn't a query")
   queries.answer(state, query)

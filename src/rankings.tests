@@ -1,6 +1,6 @@
 import random
 import ./fleets { Fleet, ModelPart }
-import ./helpers { ask, decide, reply_to, tell }
+import ./helpers { ask, decide, reply_to, report_fleet, tell }
 import ./parts { Life }
 import ./published { lives }
 import ./values { Hours }
@@ -89,6 +89,57 @@ test "evidence that's too thin in each market adds up across them" {
 
   expect ask(state, "RANK pump")[0] == "* poor 200 16 16 8.00 inf 0.000015 strong"
   expect reply_to(state, "RANK drum") == Rejection.no_data.reply()
+}
+
+test "one healthy machine with many hours doesn't hide a bad young batch" {
+  var state = State()
+  report_fleet(edit state, "pump DE NEW", 10_000, hours: 200, failed: 300)
+  report_fleet(edit state, "pump DE OLD", 1_000, hours: 3_000, failed: 150)
+  young_row = "DE NEW 10000 300 300 281.54 3.03 0.000034 strong"
+  expect ask(state, "RANK pump DE")[0] == young_row
+
+  expect tell(edit state, "HOURS pump/DE/NEW/10000 3000") == "OK\n"
+  rows: List<Text> = [
+    "DE NEW 10000 300 300 281.70 2.90 0.000046 strong",
+    "DE OLD 1000 150 150 168.30 0.34 0.999985 none",
+  ]
+  expect ask(state, "RANK pump DE") == rows
+  expect ask(state, "COMPARE pump DE NEW OLD") == rows
+  expect decide(edit state, "APPROVE pump OLD") == "OK\n"
+  expect ask(state, "SCREEN pump DE")[0] == "{rows[0]} 1000"
+  expect ask(state, "RANK pump DE upto=200")[0] == young_row
+}
+
+test "markets that agree add up to stronger evidence, however unevenly a batch was spread" {
+  var state = State()
+  report_fleet(edit state, "belt DE NEW", 9_500, hours: 1_000, failed: 570)
+  report_fleet(edit state, "belt DE OLD", 500, hours: 1_000, failed: 15)
+  report_fleet(edit state, "belt FR NEW", 500, hours: 1_000, failed: 30)
+  report_fleet(edit state, "belt FR OLD", 9_500, hours: 1_000, failed: 285)
+  rows = ask(state, "RANK belt")
+  expect rows.size == 6
+  expect rows[0] == "* NEW 10000 600 600 570.82 2.03 0.000004 strong"
+  expect rows[1] == "FR NEW 500 30 30 15.54 2.03 0.000510 moderate"
+  expect rows[2] == "DE NEW 9500 570 570 555.29 2.03 0.001847 weak"
+
+  expect decide(edit state, "APPROVE belt OLD") == "OK\n"
+  expect ask(state, "SCREEN belt")[0] == "{rows[0]} 10000"
+}
+
+test "in a sum of markets, each failure keeps the chance that it had in its own" {
+  var state = State()
+  report_fleet(edit state, "fan DE NEW", 1, hours: 100, failed: 1)
+  report_fleet(edit state, "fan DE OLD", 9, hours: 100, failed: 0)
+  report_fleet(edit state, "fan FR NEW", 9, hours: 100, failed: 1)
+  report_fleet(edit state, "fan FR OLD", 1, hours: 100, failed: 0)
+  expect ask(state, "RANK fan") == [
+    "* NEW 10 2 2 1.00 inf 0.090000 none",
+    "DE NEW 1 1 1 0.10 inf 0.100000 none",
+    "FR NEW 9 1 1 0.90 inf 0.900000 none",
+    "DE OLD 9 0 0 0.90 0.00 1.000000 none",
+    "FR OLD 1 0 0 0.10 0.00 1.000000 none",
+    "* OLD 10 0 0 1.00 0.00 1.000000 none",
+  ]
 }
 
 test "batches that share no market are never compared" {
