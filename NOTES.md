@@ -30,6 +30,8 @@
 15. `FITTED` lists each unit in that market whose latest part of that kind is from that batch, just
     once, and no other unit.
 16. Asking `FITTED` changes nothing.
+17. `ratio` is within 2% of Cox's estimate, and `p` within 10% of the exact tail, as README.md
+    defines them, however the batch's share of the parts at risk differs between ages and markets.
 
 ## Other rules
 - Names are compared exactly, so `DE` and `de` are different markets.

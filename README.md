@@ -35,8 +35,8 @@ printf 'RANK pump DE\nCURVE pump DE NEW 100 200 300\n' | talk $ENGINEER
 ```text
 OK
 OK 2 market batch parts failed observed expected ratio p evidence
-DE NEW 100 12 12 6.25 12.94 0.001111 moderate
-DE OLD 100 20 1 6.75 0.08 0.999926 none
+DE NEW 100 12 12 6.25 12.98 0.001103 moderate
+DE OLD 100 20 1 6.75 0.08 0.999927 none
 OK 3 hours at_risk failed survival low high
 100 94 6 0.940000 0.871321 0.972588
 200 51 12 0.877415 0.793874 0.928588
@@ -53,7 +53,7 @@ printf 'APPROVE pump OLD\nSCREEN pump DE upto=150\n' | talk $ENGINEER
 OK
 OK
 OK 2 market batch parts failed observed expected ratio p evidence baseline
-DE NEW 100 10 10 5.36 10.51 0.004646 moderate 100
+DE NEW 100 10 10 5.36 10.52 0.004642 moderate 100
 DE OLD 100 1 0 0.00 - - untested 0
 ```
 
@@ -141,13 +141,22 @@ An answer is `OK`, the number of rows and the names of the columns, and then a l
 | `parts`, `failed` | All of the batch's parts in that market, and its failures |
 | `observed` | Its failures at ages when another batch also had parts at risk |
 | `expected` | Its fair share of the failures at those ages, as in the log-rank test |
-| `ratio` | About how many times as fast as the others it fails, or `inf` if only it has failed |
+| `ratio` | How many times as fast as the others it fails (Cox's estimate), or `inf` if only it has failed |
 | `p` | The chance of that many or more, if it were no worse than the others |
 | `evidence` | `strong`, `moderate` or `weak` if `p` times the number of rows tested is under 0.001, 0.01 or 0.05, and otherwise `none`. It's `untested` if there are no failures at ages that it shares with another batch |
 | `baseline` | In `SCREEN` only, the number of parts that it was held against |
 
-`p` is a binomial tail, since the usual chi-squared figure overstates the evidence from a few
-failures. `evidence` allows for testing many batches at once, but not for asking every day, so take
+`ratio` and `p` take each failure, on either side, at an age when the batch had `a` parts at risk in
+that market and the others had `b`, both above zero. A `*` row takes those of all its markets.
+
+- `p` is the chance that `observed` or more of them are the batch's, if each has its own chance
+  `a / (a + b)`. The usual chi-squared figure would overstate the evidence from a few failures.
+- `ratio` is the `r` for which their `r·a / (r·a + b)` add up to `observed`.
+
+For speed, failures with nearly the same chance are taken together. That can move `ratio` by up to
+0.1% of its value, and a printed `p` by up to 0.2%.
+
+`evidence` allows for testing many batches at once, but not for asking every day, so take
 `weak` as a reason to watch. And `none` doesn't clear a batch: it may be too small to tell, or be
 hidden by a worse one, which `SCREEN` or `COMPARE` will show. But `COMPARE` allows for just its own
 two rows, so it overstates the evidence if you picked the pair for being a ranking's best and worst.
@@ -231,9 +240,18 @@ makes a batch look better than it is.
 - **The fleet must fit in memory,** with room left for queries. A million units of three parts take
   about 160 MB. Listing a million with the longest serials by `FITTED` took about a second, and
   400 MB more.
-- **`SCREEN` slows down with very many batches that aren't approved.** On a million parts that had
-  all failed, with half of the batches approved, it took 2 seconds for 1,000 batches and 4 for
-  10,000.
+- **`RANK` and `SCREEN` slow down with very many batches.** These times are for a million parts that
+  had all failed, with half of the batches approved, up to 10,000. A million rows took about 1 GB.
+
+  | Batches | `RANK` | `SCREEN` |
+  |-|-|-|
+  | 1,000 | 2 s | 3 s |
+  | 1,000, each in 100 markets | 3 s | 4 s |
+  | 1,000, each in 1,000 markets | 8 s | 8 s |
+  | 10,000 | 2 s | 4 s |
+  | 100,000 | 6 s | 15 s |
+  | 1,000,000 | 19 s | 15 s |
+
 - **Engineers share four turns** to run queries, and one engineer can take them all. Gateways share
   another four in the same way.
 
@@ -326,7 +344,8 @@ Besides the two jobs above:
 - The floating-point figures (survival, intervals, `expected`, `ratio` and `p`) and `evidence`,
   against a textbook trial, plain models and simulated fleets.
 - That `SCREEN`'s `expected`, `ratio` and `p` are those that `COMPARE` would give against the
-  baseline alone, and that it answers within ten seconds on a million units in 1,000 batches.
+  baseline alone, and that it and `RANK` answer within ten seconds on a million units in 1,000
+  batches.
 - That `FITTED` takes in the reports that were acknowledged or sent just ahead of it, that it lists
   100,000 units within ten seconds, and that neither role takes the other's turns.
 - That `RANK` and `SCREEN` answer whenever there are parts, the order of their rows, that no `*` row

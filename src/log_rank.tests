@@ -1,10 +1,11 @@
+import random
 import ./published { lives }
 
 test "the observed and expected failures match the textbook's" {
   [treated, placebo] = compare([published.treated(), published.placebo()]) else panic("two batches")
   expect (treated.observed, treated.expected.to_fixed(2), treated.total) == (9, "19.25", 30)
   expect (placebo.observed, placebo.expected.to_fixed(2), placebo.total) == (21, "10.75", 30)
-  expect placebo.hazard_ratio()?.to_fixed(2) == "4.18"
+  expect placebo.hazard_ratio()?.to_fixed(2) == "4.52"  // Cox's coefficient is 1.509.
   expect placebo.p_value() is some(low) and low < 0.001
   expect treated.p_value() is some(high) and high > 0.999
 }
@@ -55,6 +56,16 @@ test "a tally against a baseline is exactly the one that comparing the two gives
 ) {
   own = ours.map(((hours, has_failed)) => Life { hours, has_failed })
   others = theirs.map(((hours, has_failed)) => Life { hours, has_failed })
+  expect Baseline(others).tally_of(own) == compare([own, others])[0]
+}
+
+fn draw_lives(edit rng: random.Rng, size: Size) -> List<Life> {
+  List.filled_by(size, _ => Life { hours: rng.below(300), has_failed: rng.below(3) == 0 })
+}
+
+test "so it is when the baseline is large enough for failures to be taken in runs" (seed: u64) {
+  var rng = random.new(seed)
+  (own, others) = (draw_lives(edit rng, each(1, 20, 1_000)), draw_lives(edit rng, 1_000))
   expect Baseline(others).tally_of(own) == compare([own, others])[0]
 }
 

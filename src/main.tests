@@ -405,8 +405,8 @@ const mistyped_fleet = """
   """
 
 const german_rows: List<Text> = [
-  "DE A 2 1 1 0.83 1.40 0.659722 none",
-  "DE B 2 1 1 1.17 0.71 0.826389 none",
+  "DE A 2 1 1 0.83 1.41 0.666667 none",
+  "DE B 2 1 1 1.17 0.71 0.833333 none",
 ]
 
 fn exclude_the_mistyped_unit() {
@@ -423,7 +423,7 @@ fn expect_figures_without_it() {
   expect ask("COMPARE pump DE A B") == german_rows
   expect ask("RANK pump") == [
     german_rows[0],
-    "* A 3 1 1 0.83 1.40 0.659722 none",
+    "* A 3 1 1 0.83 1.41 0.666667 none",
     german_rows[1],
     "FR A 1 0 0 0.00 - - untested",
   ]
@@ -586,16 +586,16 @@ const valve_fleet = """
 
 fn expect_valves_in_early_life() {
   expect ask("COMPARE valve DE P X upto=100")
-    == ["DE X 2 2 2 0.98 4.10 0.251883 none", "DE P 3 1 1 2.02 0.24 0.964784 none"]
+    == ["DE X 2 2 2 0.98 4.22 0.250000 none", "DE P 3 1 1 2.02 0.24 0.966667 none"]
   expect ask("COMPARE valve DE P X upto=99")
-    == ["DE X 2 1 1 0.65 2.08 0.544375 none", "DE P 3 1 1 1.35 0.48 0.894375 none"]
+    == ["DE X 2 1 1 0.65 2.12 0.550000 none", "DE P 3 1 1 1.35 0.47 0.900000 none"]
   expect ask("RANK valve DE upto=100")
-    is ["DE X 2 2 2 0.53 9.28 0.083114 none", "DE P 3 1 1 1.10 0.87 0.744048 none", _, _]
+    is ["DE X 2 2 2 0.53 9.52 0.082011 none", "DE P 3 1 1 1.10 0.87 0.746032 none", _, _]
   expect ask("RANK valve upto=200000") == ask("RANK valve")
 }
 
-const screened_x = "DE X 2 2 2 0.58 inf 0.085069 none 4"
-const screened_p = "DE P 3 2 2 0.90 inf 0.202500 none 4"
+const screened_x = "DE X 2 2 2 0.58 inf 0.083333 none 4"
+const screened_p = "DE P 3 2 2 0.90 inf 0.200000 none 4"
 const screened_g = "DE G 2 1 1 0.67 inf 0.666667 none 2"
 const screened_h = "DE H 2 0 0 0.33 0.00 1.000000 none 2"
 
@@ -634,7 +634,7 @@ fn approve_an_excluded_units_batch() {
   expect reply_to("INCLUDE V10") == "OK\n"
   expect ask("SCREEN valve") == [
     screened_x,
-    "* P 4 3 3 1.40 inf 0.101630 none 5",
+    "* P 4 3 3 1.40 inf 0.100000 none 5",
     screened_p,
     "FR P 1 1 1 0.50 inf 0.500000 none 1",
     screened_g,
@@ -648,8 +648,8 @@ fn unapprove_a_valve_batch() {
   kill()
   start([])
   expect ask("SCREEN valve DE") == [
-    "DE X 2 2 2 0.83 inf 0.173611 none 2",
-    "DE P 3 2 2 1.10 inf 0.302500 none 2",
+    "DE X 2 2 2 0.83 inf 0.166667 none 2",
+    "DE P 3 2 2 1.10 inf 0.300000 none 2",
     screened_h,
     "DE G 2 1 0 0.00 - - untested 0",
   ]
@@ -696,11 +696,11 @@ fn screen_the_seals() {
 
   expect reply_to("APPROVE seal GOOD") == "OK\n"
   expect ask("SCREEN seal DE") == [
-    "DE AWFUL 100 80 80 29.72 70.37 <0.000001 strong 100",
-    "DE POOR 100 15 15 8.20 8.04 0.000733 moderate 100",
+    "DE AWFUL 100 80 80 29.72 79.65 <0.000001 strong 100",  // Without bands, it's 79.66.
+    "DE POOR 100 15 15 8.20 8.05 0.000732 moderate 100",
     "DE GOOD 100 2 0 0.00 - - untested 0",
   ]
-  expect ask("RANK seal DE")[1] == "DE POOR 100 15 15 36.30 0.31 0.999999 none"
+  expect ask("RANK seal DE")[1] == "DE POOR 100 15 15 36.30 0.31 1.000000 none"
 
   expect reply_to("APPROVE seal POOR\nAPPROVE seal AWFUL") == "OK\nOK\n"
   expect ask("SCREEN seal DE") == ask("RANK seal DE").map(row => "{row} 200")

@@ -267,8 +267,8 @@ test "of two batches whose p-values are too small for a float, the faster to fai
     batch: "P1",
     parts: 1_000,
     failed: observed,
-    baseline: 1_000,
-    tally: Tally { observed, expected: 50.0, total: 1_900 },
+    baseline: 37_000,
+    tally: log_rank.compare([pumps(observed, 1_000), pumps(1_900 - observed, 37_000)])[0],
   })
 
   expect comparisons.all(comparison => comparison.tally.p_value() == 0.0)

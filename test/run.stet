@@ -107,8 +107,8 @@ fn check_exclusions(port: net.Port) {
 const screened_units = 1_000_000
 const screened_batches = 1_000
 
-// Every seal fails, at nearly every age that's allowed, which is the most work for SCREEN. Those
-// from batch S7 last half as long as the others.
+// Every seal fails, at nearly every age that's allowed, which is the most work for a ranking.
+// Those from batch S7 last half as long as the others.
 fn seal_reports(gateway: Int) -> Text {
   var requests = ""
   for n in gateway..screened_units by gateways {
@@ -123,15 +123,17 @@ fn seal_reports(gateway: Int) -> Text {
 fn check_screening(port: net.Port) {
   _ = tasks.map_index(gateways, gateway => report(port, seal_reports(gateway)))
   decide(port, "APPROVE", List.filled_by(screened_batches / 2, i => "seal S{i * 2}"))
+  check_seals(port, "SCREEN seal FR", ending: " strong 500000")
+  check_seals(port, "RANK seal", ending: " strong")
+}
 
+fn check_seals(port: net.Port, query: Str, ending: Str) {
   started = Clock.monotonic()
-  rows = ask(port, "SCREEN seal FR")
-  if Clock.monotonic() - started > 10s { panic("SCREEN took over ten seconds") }
+  rows = ask(port, query)
+  if Clock.monotonic() - started > 10s { panic("a ranking took over ten seconds") }
   if rows.size != screened_batches { panic("a batch has no row") }
   [row] = rows.filter(each => not each.contains(" none ")) else panic("just one should stand out")
-  if not (row.starts_with("FR S7 ") and row.ends_with(" strong 500000")) {
-    panic("S7 wasn't caught")
-  }
+  if not (row.starts_with("FR S7 ") and row.ends_with(ending)) { panic("S7 wasn't caught") }
 }
 
 const recalled_units = 100_000
