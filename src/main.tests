@@ -856,3 +856,46 @@ test "FITTED is answered from data that an older version saved, with no room to 
     expect ask("EXCLUDED") == ["V10 FR bob"]
   })
 }
+
+// ## Units that have had no reading
+
+test "a unit is in no figure until its first reading, across crashes, but a recall finds it" {
+  with_server(() => {
+    expect send("gateway", "UNIT S1 DE drum=A hose=B\nFAIL S1 5 drum 2\n")
+      == "OK\n{Rejection.no_part.reply()}"
+    expect reply_to("EXCLUDE S1\nINCLUDE S1\nAPPROVE drum A") == "OK\nOK\nOK\n"
+    kill()
+    start([])
+    for query in ["CURVE drum DE A", "RANK drum", "SCREEN drum"] {
+      expect reply_to(query) == Rejection.no_data.reply()
+    }
+
+    expect ask("MARKETS") == []
+    expect ask_both("FITTED drum DE A") == ["S1 1"]
+    expect ask("SHOW S1") == ["DE drum 1 A 0 running", "DE hose 1 B 0 running"]
+
+    sign_in("gateway again", gateway_token)
+    units = ["S1", "S2", "S3", "S4"].map(serial => "UNIT {serial} DE drum=A hose=B\n").join("")
+    expect send("gateway again", "HOURS S1 0\n{units}FAIL S2 0 hose 1\nREPLACE S3 0 hose 1 C\n")
+      == "OK\n".repeat(7)
+    expect ask("CURVE drum DE A 0") == ["0 3 0 1.000000 - -"]
+    if each(false, true) { power_loss() } else { kill() }
+    start([])
+    expect ask("CURVE drum DE A 0") == ["0 3 0 1.000000 - -"]
+  })
+}
+
+// What the last version that counted a unit from its UNIT saved of "UNIT S1 DE drum=A hose=B", less
+// the zeros at the end of its journal.
+const unread_data = embed "before_first_readings/"
+
+test "a unit that an older version saved with no reading still counts, but a new one doesn't" {
+  with_server_on(unread_data, () => {
+    expect ask("CURVE drum DE A 0") == ["0 1 0 1.000000 - -"]
+    expect send("gateway", "UNIT S1 DE drum=A hose=B\nUNIT S2 DE drum=A hose=B\n") == "OK\nOK\n"
+    expect reply_to("EXCLUDE S1\nINCLUDE S1") == "OK\nOK\n"
+    power_loss()
+    start([])
+    expect ask("CURVE drum DE A 0") == ["0 1 0 1.000000 - -"]
+  })
+}

@@ -142,6 +142,23 @@ test "in a sum of markets, each failure keeps the chance that it had in its own"
   ]
 }
 
+test "machines in a warehouse neither get a good batch accused nor hide a bad one" {
+  var state = State()
+  for names in ["valve DE OLD", "valve DE NEW", "door DE OLD"] {
+    report_fleet(edit state, names, 2_000, hours: 0, failed: 20)
+  }
+
+  report_fleet(edit state, "door DE NEW", 2_000, hours: 0, failed: 200)
+  for i in 0..each(0, 18_000) {
+    expect tell(edit state, "UNIT W{i} DE valve=NEW door=NEW") == "OK\n"
+  }
+
+  expect ask(state, "RANK valve DE")
+    == ["NEW", "OLD"].map(batch => "DE {batch} 2000 20 20 20.00 1.00 0.562685 none")
+  expect ask(state, "RANK door DE")[0] == "DE NEW 2000 200 200 110.00 10.00 <0.000001 strong"
+  expect ask(state, "CURVE door DE NEW 0") == ["0 2000 200 0.900000 0.886007 0.912361"]
+}
+
 test "batches that share no market are never compared" {
   var state = State()
   ship(edit state, "DE", "A", pumps(40, 50))

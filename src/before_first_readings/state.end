@@ -1,0 +1,2 @@
+
+294364364 1651 5 2 1511
