@@ -53,7 +53,7 @@ fn figure_queries() -> List<Text> {
   queries
 }
 
-// `other` begins with nothing approved, which may make a difference to SCREEN alone.
+// `other` may begin with nothing approved, which may make a difference to SCREEN alone.
 fn expect_same_figures(state: State, take other: State) {
   for query in figure_queries() { expect reply_to(state, query) == reply_to(other, query) }
 
@@ -81,6 +81,31 @@ test "excluded units are as if never reported, and included ones as if never exc
   for serial in serials { expect decide(edit state, "INCLUDE {serial}") == "OK\n" }
   expect_same_figures(state, fleet.delivered_in_order())
   expect ask(state, "EXCLUDED") == []
+}
+
+test "units with no accepted reading change no figure, whatever else is done to them" (seed: u64) {
+  var rng = random.new(seed)
+  var fleet = fleets.draw(edit rng)
+  without = fleet.delivered_in_any_order(edit rng)
+
+  var state = copy without
+  for i in 0..30 {
+    [market, kind, batch] = [fleets.markets, fleets.kinds, fleets.batches].map(
+      names => names[rng.below(names.size)]
+    ) else panic("there are three")
+    unit: Text = "UNIT stock{i} {market} {kind}={batch}"
+    expect tell(edit state, unit) == "OK\n"
+    for _ in 0..rng.below(4) {
+      match rng.below(4) {
+        0 => expect tell(edit state, unit) == "OK\n"
+        1 => expect tell(edit state, "FAIL stock{i} 5 {kind} 2") == Rejection.no_part.reply()
+        2 => expect decide(edit state, "EXCLUDE stock{i}") == "OK\n"
+        else => expect decide(edit state, "INCLUDE stock{i}") == "OK\n"
+      }
+    }
+  }
+
+  expect_same_figures(state, without)
 }
 
 // ## Approvals

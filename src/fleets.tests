@@ -29,6 +29,7 @@ pub data ModelPart {
   hours_reported: Int = 0,
   is_fitted: Bool = true,
   is_broken: Bool = false,
+  is_observed: Bool = false,
 }
 
 data Machine { market: Text, announced_by: Size, meter: Int = 0 }
@@ -52,7 +53,7 @@ pub fn Fleet.hours_run(self) -> Int { @machines.sum(machine => machine.meter) }
 
 // The parts that the figures are made of.
 pub fn Fleet.counted_parts(self) -> List<ModelPart> {
-  @parts.filter(part => not @excluded.has(part.machine))
+  @parts.filter(part => part.is_observed and not @excluded.has(part.machine))
 }
 
 // Adds a machine with a part of each (kind, batch). The first is W0, the next is W1, and so on.
@@ -106,7 +107,9 @@ fn Fleet.send(edit self, machine: Size, line: Str, named_part: Size?) {
   if named_part is some(at) { needs.push(@parts[at].announced_by) }
   @sent.push(Message { line, needs })
   for edit part in @parts {
-    if part.machine == machine { part.hours_reported = part.hours_run }
+    if part.machine != machine { continue }
+    part.hours_reported = part.hours_run
+    part.is_observed = true
   }
 }
 

@@ -123,7 +123,7 @@ test "when one role's turns are all taken, the other's queries are still answere
 fn expect_curves_match(state: State, fleet: Fleet) {
   last_age = fleet.hours_run() + 1
   for names, reported in fleet.parts.group_by(part => "{part.kind} {part.market} {part.batch}") {
-    parts = reported.filter(part => not fleet.excluded.has(part.machine))
+    parts = reported.filter(part => part.is_observed and not fleet.excluded.has(part.machine))
     if parts.is_empty() {
       expect reply_to(state, "CURVE {names}") == Rejection.no_data.reply()
       continue
