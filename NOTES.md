@@ -10,7 +10,7 @@
 1. Silence is never counted as a failure, or as further healthy running.
 2. A replacement part starts its own life at zero hours.
 3. The number at risk at each age is exactly the parts that were observed for at least that long,
-   in the units that aren't excluded.
+   in the units that have had a reading and aren't excluded.
 4. A batch is only ever compared with the same kind of part, in the same market, at the same age.
 5. A report that is sent twice counts once, and one that arrives late counts as if it were on time.
 6. A report that was acknowledged is never lost, and one that was rejected changes nothing.
@@ -32,6 +32,8 @@
 16. Asking `FITTED` changes nothing.
 17. `ratio` is within 2% of Cox's estimate, and `p` within 10% of the exact tail, as README.md
     defines them, however the batch's share of the parts at risk differs between ages and markets.
+18. A unit with nothing but its `UNIT` changes no figure, unless an older version saved it. From its
+    first reading it counts in full, unless it's excluded, and across any crash.
 
 ## Other rules
 - Names are compared exactly, so `DE` and `de` are different markets.
@@ -48,6 +50,7 @@
   before then won't start on data that has an exclusion in it.
 - Data that was saved before there were approvals opens with its exclusions, and nothing approved.
   A version from before then won't start on data that has an approval in it.
+- A version from before rule 18 won't start on data to which this one has added a unit.
 - Rule 12 is about each part's own life. A replacement still counts from its own zero hours, even if
   the part before it was older than `upto`, and a report on a part that's older is still a reading
   of the meter for the unit's other parts.
@@ -56,7 +59,7 @@
   `ERR bad_name`.
 - An accepted `FAIL` or `REPLACE` is also a reading of the meter, so the unit's other parts count as
   observed until then.
-- A unit that has reported no hours is at risk at age zero only.
+- A unit whose only readings are zero is at risk at age zero only.
 - A late `FAIL` or `REPLACE` takes back the hours that the part had been credited with after it.
 - A client has 30 seconds to sign in, and may then be idle for 10 minutes. It has 30 seconds to
   finish a line that it has begun.

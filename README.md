@@ -102,6 +102,11 @@ Names are 1 to 64 of `A-Z a-z 0-9 - _ . /`, and hours are whole numbers up to 20
 is `pump 1`, its replacement is `pump 2`, and so on up to 100. A replacement isn't itself a failure,
 so a repair is a `FAIL` and a `REPLACE`, in either order.
 
+A unit isn't observed, even at age zero, until its first *reading*: an accepted `HOURS`, `FAIL` or
+`REPLACE`, which may be at 0. Until then, `CURVE`, `RANK`, `SCREEN`, `COMPARE` and `MARKETS` answer
+as if it had never been reported, but every other command knows it, so a recall finds it. Don't send
+`HOURS` for a machine that has never been switched on.
+
 `OK` means that the report is on disk. Any report can safely be sent again, so after `ERR down` or a
 lost connection, resend each one that didn't get `OK`. Reports may come in any order, once their unit
 and the part that they name are known. One that gets `ERR no_unit` or `ERR no_part` isn't kept, so
@@ -231,6 +236,9 @@ makes a batch look better than it is.
 - **Gateways must forward a unit's whole history,** since it counts as observed from zero hours.
   When one batch's failures before 2,000 hours went unreported, an equally good batch was ranked
   `strong`.
+- **Units that an older version saved all count,** as they did before a unit needed a reading. One
+  with just its `UNIT` is at risk at age zero, since that data can't tell it from one that reported
+  0 hours. To keep such stock out of the figures, `EXCLUDE` it until it's switched on.
 - **Silence is never a failure,** even if a breakdown caused it. So a batch whose failures also cut
   the unit off looks better than it is.
 - **Every gateway is trusted with every unit.** Tokens are read only when the server starts, so to
@@ -272,6 +280,8 @@ also rely on two jobs that are only tested:
 Reports:
 - A part counts as failed only if a report named it as failed. Its hours stop at its failure, its
   removal or its unit's highest reading, and only reports change what's known of it.
+- A new unit has had no reading. Any accepted `HOURS`, `FAIL` or `REPLACE` is one. No other report or
+  command is, and none takes one away.
 - A replacement starts at zero hours in its own batch, and shares no hours with the part before it.
 - A report is accepted just if it contradicts nothing, it's within the limits and, except for a
   `UNIT`, its unit and part are known. It's then stored under its serial number, and changes no
@@ -284,8 +294,8 @@ Reports:
 
 Queries:
 - The parts behind `CURVE`, `RANK`, `SCREEN` and `COMPARE` are each part of that kind, market and
-  batch in the units that aren't excluded, exactly once, and no other. They're the same as if the
-  excluded units had never been stored.
+  batch in the units that have had a reading and aren't excluded, exactly once, and no other.
+  They're the same as if the other units had never been stored.
 - With `upto`, a part that ran for longer is counted as having run just that long without failing.
   A failure at exactly that age counts, and `upto=200000` changes no count.
 - A curve's `at_risk` and `failed` are exact at every age, and it gives a survival wherever some
@@ -332,11 +342,11 @@ Connections:
 
 - At every `RANK`, `SCREEN` and `MARKETS`: the list of markets or batches skips none and repeats
   none. Given that check, it's proved that a ranking has one row for each batch in each market,
-  counting just the units that aren't excluded.
+  counting just the units that have had a reading and aren't excluded.
 - At every `APPROVE` and `UNAPPROVE`: the search for the batch skips no market. The proof of when
   they're accepted rests on that check.
-- At every save, as well as proved: no unit, failure or replacement is dropped or rewritten, and no
-  meter goes back.
+- At every save, as well as proved: no unit, failure or replacement is dropped or rewritten, no
+  meter goes back, and no unit goes back to having had no reading.
 
 ### Only tested
 
@@ -361,4 +371,5 @@ Besides the two jobs above:
 - That acknowledged reports, and changes to exclusions and approvals, survive crashes, power
   failures and a full disk, and that those which several clients send at once all count.
 - That data from before there were exclusions opens with no unit excluded, and that data from before
-  there were approvals opens with its exclusions and nothing approved.
+  there were approvals opens with its exclusions and nothing approved. Also, that the units which an
+  older version saved count without a reading.

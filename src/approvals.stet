@@ -10,7 +10,7 @@ pub spec fn State.has_approvals_of(self, other: State) -> Bool {
   identical(@approvals, other.approvals)
 }
 
-// Whether any unit, excluded or not, has had such a part.
+// Whether any unit, whether or not it counts, has had such a part.
 pub spec fn State.has_had(self, kind: Name, batch: Name) -> Bool {
   any serial: Name {
     @row(serial) is some(unit) and is_key_of((kind, unit.market, batch), unit.market, unit.slots)
@@ -66,25 +66,26 @@ pub fn State.approved(self) -> List<Approval> {
 fn State.knows_batch(self, kind: Name, batch: Name) -> Bool {
   claim result == @has_had(kind, batch)
 
-  @is_in_any_market(kind, batch, excluded: false) or @is_in_any_market(kind, batch, excluded: true)
+  @is_in_any_market(kind, batch, uncounted: false)
+    or @is_in_any_market(kind, batch, uncounted: true)
 }
 
 // Jumps through an index from one market to the next, and checks each jump as `batches` does.
-fn State.is_in_any_market(self, kind: Name, batch: Name, excluded: Bool) -> Bool {
-  claim result == any market: Name { @is_indexed((kind, market, batch), excluded) }
+fn State.is_in_any_market(self, kind: Name, batch: Name, uncounted: Bool) -> Bool {
+  claim result == any market: Name { @is_indexed((kind, market, batch), uncounted) }
 
   var last: Position? = none
   loop {
     invariant every market: Name {
-      if @is_indexed((kind, market, batch), excluded) {
+      if @is_indexed((kind, market, batch), uncounted) {
         is_between((kind, market, batch), last, none)
       }
     }
 
-    market = @first_market_between(kind, last, none, excluded) else return false
-    if @finds_key((kind, market, batch), excluded) { return true }
+    market = @first_market_between(kind, last, none, uncounted) else return false
+    if @finds_key((kind, market, batch), uncounted) { return true }
     next: Position = (kind, market)
-    skipped = @first_market_between(kind, last, next, excluded)
+    skipped = @first_market_between(kind, last, next, uncounted)
     if skipped is not none { panic("the index is out of order") }
     last = next
   }
@@ -95,16 +96,16 @@ fn State.first_market_between(
   kind: Name,
   last: Position?,
   end: Position?,
-  excluded: Bool,
+  uncounted: Bool,
 ) -> Name? {
   claim every key: BatchKey {
-    if key.0 == kind and @is_indexed(key, excluded) and is_between(key, last, end) {
+    if key.0 == kind and @is_indexed(key, uncounted) and is_between(key, last, end) {
       result is not none
     }
   }
 
-  if excluded {
-    var rest = @units.all_by(it => it.excluded_batch).under(kind).after(last).before(end)
+  if uncounted {
+    var rest = @units.all_by(it => it.uncounted_batch).under(kind).after(last).before(end)
     return (try rest.next()).walk_key().1
   }
 
@@ -112,11 +113,11 @@ fn State.first_market_between(
   (try rest.next()).walk_key().1
 }
 
-fn State.finds_key(self, key: BatchKey, excluded: Bool) -> Bool {
-  claim result == @is_indexed(key, excluded)
+fn State.finds_key(self, key: BatchKey, uncounted: Bool) -> Bool {
+  claim result == @is_indexed(key, uncounted)
 
-  var rows = if excluded {
-    @units.all_with_key(it => it.excluded_batch, key)
+  var rows = if uncounted {
+    @units.all_with_key(it => it.uncounted_batch, key)
   } else {
     @units.all_with_key(it => it.batch, key)
   }
@@ -124,12 +125,12 @@ fn State.finds_key(self, key: BatchKey, excluded: Bool) -> Bool {
   rows.next() is not none
 }
 
-// Whether some unit that's excluded, or else some unit that isn't, has had a part with this key.
-spec fn State.is_indexed(self, key: BatchKey, excluded: Bool) -> Bool {
+// Whether some unit that doesn't count, or else some unit that does, has had a part with this key.
+spec fn State.is_indexed(self, key: BatchKey, uncounted: Bool) -> Bool {
   opaque
   any serial: Name {
     @row(serial) is some(unit)
-      and unit.is_excluded() == excluded
+      and unit.counts() != uncounted
       and is_key_of(key, unit.market, unit.slots)
   }
 }

@@ -32,7 +32,7 @@ test "a decision that's repeated changes nothing, so one INCLUDE undoes two EXCL
 test "a decision on an unknown serial is refused, and isn't remembered" {
   var state = State()
   expect decide(edit state, "{each("EXCLUDE", "INCLUDE")} W1") == Rejection.no_unit.reply()
-  expect tell(edit state, "UNIT W1 DE pump=P1") == "OK\n"
+  for line in ["UNIT W1 DE pump=P1", "HOURS W1 0"] { expect tell(edit state, line) == "OK\n" }
   expect ask(state, "MARKETS") == ["pump DE 1"]
 }
 

@@ -63,7 +63,7 @@ spec fn State.has_had_key(self, serial: Name, key: BatchKey) -> Bool {
   @row(serial) is some(unit) and is_key_of(key, unit.market, unit.slots)
 }
 
-// The units that have ever had a part with this key, excluded or not, in order.
+// The units that have ever had a part with this key, whether or not they count, in order.
 fn State.serials_under(self, key: BatchKey) -> List<Name> {
   claim every serial: Name { result.has(serial) == @has_had_key(serial, key) }
   claim every i in 0..result.size {
@@ -71,7 +71,7 @@ fn State.serials_under(self, key: BatchKey) -> List<Name> {
   }
 
   var serials = @units.all_with_key(it => it.batch, key).keys()
-  serials.append(@units.all_with_key(it => it.excluded_batch, key).keys())
+  serials.append(@units.all_with_key(it => it.uncounted_batch, key).keys())
   serials.sort()
   serials
 }

@@ -99,7 +99,7 @@ spec fn is_between(key: BatchKey, last: Position?, end: Position?) -> Bool {
     and (if end is some(limit) { limit.follows(key) })
 }
 
-// Whether some unit that isn't excluded has had a part with this key.
+// Whether some unit that counts has had a part with this key.
 spec fn State.has_key(self, key: BatchKey) -> Bool {
   opaque
   any serial: Name { @row(serial) is some(unit) and counts_under(key, unit) }

@@ -285,7 +285,7 @@ test "a shutdown doesn't wait for an idle client" {
 
 test "an engineer can exclude a unit and include it, and both survive a power failure" {
   with_server(() => {
-    expect send("gateway", "UNIT W1 DE pump=P1\n") == "OK\n"
+    expect send("gateway", "UNIT W1 DE pump=P1\nHOURS W1 0\n") == "OK\nOK\n"
     expect reply_to("EXCLUDE W1\nMARKETS") == "OK\nOK 0 kind market batches\n"
     power_loss()
     start([])
@@ -300,7 +300,7 @@ test "an engineer can exclude a unit and include it, and both survive a power fa
 
 test "a gateway can't exclude or include, and its refusal is the same for any unit" {
   with_server(() => {
-    expect send("gateway", "UNIT W1 DE pump=P1\nUNIT W2 FR pump=P1\n") == "OK\nOK\n"
+    expect send("gateway", "UNIT W1 DE pump=P1\nUNIT W2 FR pump=P1\nHOURS W2 0\n") == "OK\nOK\nOK\n"
     expect reply_to("EXCLUDE W1") == "OK\n"
 
     // It comes behind a report, where the server looks for more to save.
@@ -312,7 +312,7 @@ test "a gateway can't exclude or include, and its refusal is the same for any un
 
 test "a decision that can't be saved isn't acknowledged, and can be sent again" {
   with_server(() => {
-    expect send("gateway", "UNIT W1 DE pump=P1\n") == "OK\n"
+    expect send("gateway", "UNIT W1 DE pump=P1\nHOURS W1 0\n") == "OK\nOK\n"
     for line in ["EXCLUDE W1", "INCLUDE W1"] {
       markets = ask("MARKETS")
       sign_in(line, engineer_token)
@@ -461,7 +461,7 @@ test "a mistyped unit is set aside, goes on being reported, and is put back" {
     expect reply_to("EXCLUDE Z9\nINCLUDE Z9") == Rejection.no_unit.reply().repeat(2)
     expect reply_to("EXCLUDE\nEXCLUDED A1") == Rejection.args.reply().repeat(2)
     expect reply_to("EXCLUDE A!") == Rejection.bad_name.reply()
-    expect send("gateway again", "UNIT Z9 IT motor=M\n") == "OK\n"
+    expect send("gateway again", "UNIT Z9 IT motor=M\nHOURS Z9 0\n") == "OK\nOK\n"
     expect ask("MARKETS") == ["motor IT 1", "pump DE 2"]
     expect ask("EXCLUDED") == ["A1 DE ann", "F1 FR bob"]
 
@@ -546,13 +546,13 @@ test "when engineers approve a batch while its unit is reported and excluded, al
     requests = [
       ("ann", "EXCLUDE W1\nAPPROVE pump P1\nAPPROVED\n"),
       ("bob", "APPROVE pump P1\nAPPROVED\n"),
-      ("gateway", "UNIT W2 DE pump=P1\nUNIT W3 DE pump=P2\n"),
+      ("gateway", "UNIT W2 DE pump=P1\nUNIT W3 DE pump=P2\nHOURS W2 0\nHOURS W3 0\n"),
     ]
     replies = simulate(only: [], () => tasks.map(requests, ((name, text)) => send(name, text)))
 
     listed = reply_to("APPROVED")
     expect helpers.rows_of(listed) is [row] and row is "pump P1 ann" | "pump P1 bob"
-    expect replies == ["OK\nOK\n{listed}", "OK\n{listed}", "OK\nOK\n"]
+    expect replies == ["OK\nOK\n{listed}", "OK\n{listed}", "OK\n".repeat(4)]
     expect ask("SCREEN pump")
       == ["DE P1 1 0 0 0.00 - - untested 0", "DE P2 1 0 0 0.00 - - untested 1"]
   })

@@ -51,6 +51,8 @@ test "MARKETS lists where each kind of part is, and in how many batches" {
     "UNIT W1 FR pump=P1",
     "UNIT W2 DE pump=P1 motor=M1",
     "UNIT W3 DE pump=P1",
+    "HOURS W1 0",
+    "HOURS W2 0",
     "REPLACE W3 5 pump 1 P10",
   ])
   expect ask(state, "MARKETS") == ["motor DE 1", "pump DE 2", "pump FR 1"]

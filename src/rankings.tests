@@ -163,7 +163,7 @@ test "batches that share no market are never compared" {
   var state = State()
   ship(edit state, "DE", "A", pumps(40, 50))
   ship(edit state, "DE2", "B", pumps(0, 50))
-  expect tell(edit state, "UNIT W1 DE motor=B") == "OK\n"
+  for line in ["UNIT W1 DE motor=B", "HOURS W1 0"] { expect tell(edit state, line) == "OK\n" }
   expect verdicts(state, "RANK pump") == ["DE A untested", "DE2 B untested"]
   expect reply_to(state, "COMPARE pump DE A B") == Rejection.no_data.reply()
 }

@@ -21,12 +21,12 @@ type BatchKey = (Name, Name, Name)
 // The excluded units all share one key, so a walk finds them in order of serial number.
 const excluded_key = 0
 
-// No figure comes from `excluded_batch`, but FITTED lists its units, and a batch that's only there
-// can still be approved. It also keeps excluded units' reports about as slow as others, since
-// indexing is most of the work.
+// `uncounted_batch` has the units that are excluded, or have had no reading. No figure comes from
+// it, but FITTED lists its units, and a batch that's only there can still be approved. It also
+// keeps excluded units' reports about as slow as others, since indexing is most of the work.
 data UnitIndexes {
   batch: store.Index<BatchKey>,
-  excluded_batch: store.Index<BatchKey>,
+  uncounted_batch: store.Index<BatchKey>,
   excluded: store.Index<Int>,
 }
 
@@ -38,9 +38,9 @@ UnitIndexes is store.Indexes<Name, Unit> {
     }
 
     claim every key: BatchKey {
-      @excluded_batch.has(key)
-        == ((old @excluded_batch).has(key)
-          or (unit.is_excluded() and is_key_of(key, unit.market, unit.slots)))
+      @uncounted_batch.has(key)
+        == ((old @uncounted_batch).has(key)
+          or (not unit.counts() and is_key_of(key, unit.market, unit.slots)))
     }
 
     claim every key: Int {
@@ -48,11 +48,11 @@ UnitIndexes is store.Indexes<Name, Unit> {
         == ((old @excluded).has(key) or (key == excluded_key and unit.is_excluded()))
     }
 
-    if unit.is_excluded() {
-      @excluded.add(excluded_key)
-      add_batch_keys(edit @excluded_batch, unit)
-    } else {
+    if unit.is_excluded() { @excluded.add(excluded_key) }
+    if unit.counts() {
       add_batch_keys(edit @batch, unit)
+    } else {
+      add_batch_keys(edit @uncounted_batch, unit)
     }
   }
 }
@@ -81,7 +81,7 @@ fn add_batch_keys(edit index: store.Index<BatchKey>, unit: Unit) {
 }
 
 spec fn counts_under(key: BatchKey, unit: Unit) -> Bool {
-  not unit.is_excluded() and is_key_of(key, unit.market, unit.slots)
+  unit.counts() and is_key_of(key, unit.market, unit.slots)
 }
 
 spec fn is_key_of(key: BatchKey, market: Name, slots: [Slot]) -> Bool {
@@ -116,6 +116,7 @@ fn keeps_history(earlier: Unit, later: Unit) -> Bool {
   claim if later.includes(earlier.with_exclusion(later.excluded_by)) { result }
 
   if not later.has_same_origin(earlier) or later.meter < earlier.meter { return false }
+  if earlier.is_observed and not later.is_observed { return false }
   for slot_index, slot in earlier.slots {
     for index, part in slot.parts {
       kept = later.slots[slot_index].parts.get(index) else return false
@@ -229,14 +230,18 @@ fn State.exclusion_of(self, serial: Name) -> Exclusion? {
   Exclusion { serial, market, by: try by }
 }
 
-// A life for each part of this kind, market and batch, found by looking at every unit that isn't
-// excluded.
+// A life for each part of this kind, market and batch, found by looking at every unit that has had
+// a reading and isn't excluded.
 pub spec fn State.lives_of(self, group: Group, batch: Name) -> [Life] {
   @units.entries().flat_map(entry => group.lives_in(entry.1, batch))
 }
 
 spec fn Group.lives_in(self, unit: Unit, batch: Name) -> [Life] {
-  if unit.market == @market and not unit.is_excluded() { unit.lives_of(@kind, batch) } else { [] }
+  if unit.market == @market and unit.is_observed and not unit.is_excluded() {
+    unit.lives_of(@kind, batch)
+  } else {
+    []
+  }
 }
 
 // The parts behind every query are the same as if the excluded units had never been reported.
@@ -249,6 +254,24 @@ pub proof fn excluded_is_as_if_unreported(state: State, without: State, group: G
   filter_flat_map(
     state.units.entries(),
     entry => entry.1.excluded_by is none,
+    entry => group.lives_in(entry.1, batch),
+  )
+}
+
+// The same goes for the units that have had no reading.
+pub proof fn unobserved_is_as_if_unreported(
+  state: State,
+  without: State,
+  group: Group,
+  batch: Name,
+) {
+  require without.units.entries() == state.units.entries().filter(entry => entry.1.is_observed)
+
+  claim state.lives_of(group, batch) == without.lives_of(group, batch)
+
+  filter_flat_map(
+    state.units.entries(),
+    entry => entry.1.is_observed,
     entry => group.lives_in(entry.1, batch),
   )
 }

@@ -26,6 +26,11 @@ test "a unit can't be removed, moved or have its meter turned back" {
   expect not is_allowed(unit, none)
 }
 
+test "a reading can't be forgotten, even one of zero" {
+  (unread, read) = (unit_after("DE", []), unit_after("DE", [(0, :reading)]))
+  expect is_allowed(unread, read) and not is_allowed(read, unread)
+}
+
 test "a failure or a replacement can't be dropped or given another time" {
   event = each(Event.failure("pump", 1), Event.replacement("pump", 1, "P2"))
   unit = unit_after("DE", [(50, event)])
@@ -47,9 +52,9 @@ test "batches and groups are listed in order, even if one name begins with anoth
   var state = State()
   for i, market in reverse names {
     for j, batch in names {
-      state.register(Name.of("W{i}-{j}") else panic("it's a name"), Unit(market, [
-        Original { kind: "pump", batch },
-      ]))
+      serial = Name.of("W{i}-{j}") else panic("it's a name")
+      state.register(serial, Unit(market, [Original { kind: "pump", batch }]))
+      state.record(serial, 0, :reading)
     }
   }
 
@@ -75,7 +80,7 @@ test "none of an excluded unit's parts is found or listed, until it's included" 
   var state = State()
   state.register("W1", unit_after("DE", [(50, :replacement("pump", 1, "P2"))]))
   state.register("W2", unit_after("DE", [(70, :reading)]))
-  state.register("W3", unit_after("FR", []))
+  state.register("W3", unit_after("FR", [(0, :reading)]))
   (german, french) = (Group { kind: "pump", market: "DE" }, Group { kind: "pump", market: "FR" })
 
   state.exclude("W1", "ann")
@@ -96,5 +101,5 @@ test "an excluded unit's parts are still indexed, so that its reports take as lo
   state.register("W1", unit_after("DE", []))
   state.exclude("W1", "ann")
   state.record("W1", 50, :replacement("pump", 1, "P2"))
-  expect state.units.count_by(it => it.excluded_batch, ("pump", "DE", each("P1", "P2"))) == 1
+  expect state.units.count_by(it => it.uncounted_batch, ("pump", "DE", each("P1", "P2"))) == 1
 }

@@ -24,14 +24,21 @@ pub type Event =
 
 // `meter` is the highest reading that has been reported. `excluded_by` names the engineer who has
 // set the unit aside, if any. That's a name from the tokens file, so it needn't be a Name.
+//
+// A unit `is_observed` once it has had a reading, even of zero. Until then it may never have been
+// switched on. The default is for units that were saved without this field, which all count.
 pub type Unit {
   pub readonly market: Name,
   pub readonly meter: Hours = 0,
   pub readonly slots: List<Slot>,
   pub excluded_by: Text? = none,
+  pub readonly is_observed: Bool = true,
 }
   // No part is credited with running past the unit's last report.
   claim every slot in @slots { slot.is_within(@meter) }
+  // No unit is left out of the figures for want of a reading, once it has run or had a part
+  // swapped.
+  claim @is_observed or (@meter == 0 and every slot in @slots { slot.parts.size == 1 })
   claim 1 <= @slots.size <= max_slots
   // A kind has just one slot, so a report or a query that finds it has found all of its parts.
   // allow(slow-guard): there are at most 32 slots.
@@ -45,7 +52,7 @@ pub fn Unit.new(market: Name, originals: [Original]) -> Unit {
   claim succeeds
     == (1 <= originals.size <= 32 and originals.all_distinct(original => original.kind))
 
-  claim if succeeds { not result.is_excluded() }
+  claim if succeeds { not result.is_excluded() and not result.is_observed }
 
   // It has just the parts that were listed, and none of them has run yet.
   claim if succeeds {
@@ -66,10 +73,17 @@ pub fn Unit.new(market: Name, originals: [Original]) -> Unit {
   kinds = Set.of(originals.map(original => original.kind))
   if kinds.size != originals.size or not (1 <= kinds.size <= max_slots) { fail Rejection.bad_parts }
   by_kind = originals.sorted_by(original => original.kind[..])
-  Unit { market, slots: by_kind.map(original => Slot(original.kind, original.batch)) }
+  Unit {
+    market,
+    slots: by_kind.map(original => Slot(original.kind, original.batch)),
+    is_observed: false,
+  }
 }
 
 pub fn Unit.is_excluded(self) -> Bool { @excluded_by is not none }
+
+// Whether its parts are in the figures.
+pub fn Unit.counts(self) -> Bool { @is_observed and not @is_excluded() }
 
 // The same unit, but excluded by this engineer, or by none.
 pub spec fn Unit.with_exclusion(self, by: Text?) -> Unit { Unit { ..self, excluded_by: by } }
@@ -90,7 +104,7 @@ fn Unit.originals(self) -> List<Original> {
 
 // Whether the unit's record says what this report says.
 pub spec fn Unit.shows(self, at: Int, event: Event) -> Bool {
-  at <= @meter and match event {
+  @is_observed and at <= @meter and match event {
     :reading => true
     :failure(kind, number) => any slot in @slots {
       slot.kind == kind
@@ -122,6 +136,7 @@ pub spec fn Unit.knows_part_in(self, event: Event) -> Bool {
 pub spec fn Unit.includes(self, earlier: Unit) -> Bool {
   @market == earlier.market
     and @excluded_by == earlier.excluded_by
+    and (if earlier.is_observed { @is_observed })
     and @meter >= earlier.meter
     and @slots.size == earlier.slots.size
     and every i, slot in earlier.slots { @slots[i].includes(slot) }
@@ -158,6 +173,9 @@ pub fn Unit.record(edit self, at: Hours, event: Event) {
   // The meter only moves to a reading that was reported, and a late report doesn't turn it back.
   claim if succeeds { @meter == max(old @meter, at) } else { self == old self }
 
+  // Any report that's accepted is a reading, even at zero, and no other is.
+  claim @is_observed == (succeeds or old @is_observed)
+
   // A plain reading is always accepted, and never fails or replaces a part.
   claim if event is :reading { succeeds and @slots == old @slots }
 
@@ -187,6 +205,7 @@ pub fn Unit.record(edit self, at: Hours, event: Event) {
   }
 
   @meter = max(@meter, at)
+  @is_observed = true
 }
 
 // The unit after a report, or none if it rejects that. Claims use this, since they can't edit.
