@@ -230,9 +230,10 @@ makes a batch look better than it is.
 ## Limits
 
 - **Hours mustn't lag behind failures,** or a good young batch is accused. Reports carry no dates,
-  so the server can't tell. A gateway must either send `HOURS` about every ten running hours, or
-  hold each `FAIL` and `REPLACE` until that unit's next routine report is due. With `HOURS` every
-  250, holding failures took false accusations from 38 trials of 40 to 1.
+  so the server can't tell. A gateway must hold each `FAIL` and `REPLACE` until that unit's next
+  routine report is due, on a schedule that failures don't affect. Sending `HOURS` more often won't
+  do instead, since no interval is short enough. With `HOURS` every ten hours and failures sent at
+  once, one of two identical batches got a ratio of about 2,000, and `strong`.
 - **Gateways must forward a unit's whole history,** since it counts as observed from zero hours.
   When one batch's failures before 2,000 hours went unreported, an equally good batch was ranked
   `strong`.

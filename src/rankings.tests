@@ -159,6 +159,26 @@ test "machines in a warehouse neither get a good batch accused nor hide a bad on
   expect ask(state, "CURVE door DE NEW 0") == ["0 2000 200 0.900000 0.886007 0.912361"]
 }
 
+// This is why README.md has gateways hold a failure until the unit's next routine report.
+test "a good young batch is accused while its hours lag behind its failures, by however little" {
+  var state = State()
+  for (batch, hours) in [("OLD", 3_000), ("NEW", 10)] {
+    report_fleet(edit state, "seal DE {batch}", 10_000, hours, failed: 0)
+    for i in 11..=19 {
+      expect tell(edit state, "FAIL seal/DE/{batch}/{i} {i} seal 1") == "OK\n"
+    }
+  }
+
+  expect verdicts(state, "RANK seal DE") == ["DE NEW strong", "DE OLD none"]
+
+  for i in 1..=10_000 {
+    expect tell(edit state, "HOURS seal/DE/NEW/{i} 19") == "OK\n"
+  }
+
+  expect ask(state, "RANK seal DE")
+    == ["NEW", "OLD"].map(batch => "DE {batch} 10000 9 9 9.00 1.00 0.592735 none")
+}
+
 test "batches that share no market are never compared" {
   var state = State()
   ship(edit state, "DE", "A", pumps(40, 50))
