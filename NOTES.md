@@ -1,10 +1,7 @@
 # Notes
 
 ## Open questions
-- **Should `FITTED` list an excluded unit?** We assume so: it's a list of machines and not a figure,
-  a recall mustn't miss one, and leaving it out would show a gateway what's excluded (rule 10). But
-  its reports are known to be wrong, so its row may be too, and a machine that was reported again
-  under a new serial can be listed under both.
+None.
 
 ## Rules that must always hold
 1. Silence is never counted as a failure, or as further healthy running.
@@ -28,7 +25,8 @@
 13. Only an engineer can change what's approved, and an acknowledged change survives any crash.
 14. Approvals change no answer but those of `SCREEN` and `APPROVED`.
 15. `FITTED` lists each unit in that market whose latest part of that kind is from that batch, just
-    once, and no other unit.
+    once, and no other unit. That includes an excluded unit, even if its machine is then listed
+    under two serials.
 16. Asking `FITTED` changes nothing.
 17. `ratio` is within 2% of Cox's estimate, and `p` within 10% of the exact tail, as README.md
     defines them, however the batch's share of the parts at risk differs between ages and markets.

@@ -2,7 +2,7 @@
 pub table Rejection | explanation: Str {
   unknown           | "there is no such command"
   auth              | "begin with AUTH and a valid token"
-  denied            | "only gateways may report, and only engineers may ask"
+  denied            | "only gateways may report, and they may only report or ask FITTED"
   args              | "wrong number of arguments"
   bad_name          | "a name is 1 to 64 of A-Z a-z 0-9 - _ . /"
   bad_number        | "hours are 0 to 200000, and part numbers are 1 to 100"
