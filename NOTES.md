@@ -11,6 +11,7 @@ None.
 4. A batch is only ever compared with the same kind of part, in the same market, at the same age.
 5. A report that is sent twice counts once, and one that arrives late counts as if it were on time.
 6. A report that was acknowledged is never lost, and one that was rejected changes nothing.
+   README.md's limits have the exception, which is a data file that's cut short after a crash.
 7. Only gateways can report, and only engineers can read the results, except that both may ask
    `FITTED`.
 8. An excluded unit counts in no figure until an engineer includes it, whatever gateways send and

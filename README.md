@@ -242,6 +242,13 @@ makes a batch look better than it is.
   0 hours. To keep such stock out of the figures, `EXCLUDE` it until it's switched on.
 - **Silence is never a failure,** even if a breakdown caused it. So a batch whose failures also cut
   the unit off looks better than it is.
+- **A data file that's cut short after a kill or a power failure still opens,** without the
+  acknowledged reports and decisions that were cut off. The server can't tell that from a save that
+  was interrupted, since only a clean stop records the file's length. Its log may say that it
+  removed a few bytes, or nothing, however much is missing. So stop the server with SIGTERM before
+  you copy, move or restore the data folder, and take all of its files. A cut is then refused, with
+  exit code 4. If a file may have been cut, have the gateways send all their reports again, which
+  counts none twice, and check `EXCLUDED` and `APPROVED`.
 - **Every gateway is trusted with every unit.** Tokens are read only when the server starts, so to
   withdraw one, take it out of the file and restart.
 - **A gateway that times its replies might tell which units are excluded.** The replies themselves

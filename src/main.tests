@@ -150,6 +150,28 @@ test "an acknowledged report survives a power failure" {
   })
 }
 
+// This is the limit that README.md gives, and the way around it.
+test "a data file that's cut short is refused after a clean stop, but opens after a kill" {
+  with_server(() => {
+    for i in 1..=30 {
+      expect send("gateway", "UNIT unit-{i} DE pump=P1\n") == "OK\n"
+    }
+
+    is_killed = each(false, true)
+    if is_killed { kill() } else { send_sigterm() }
+
+    journal = scenarios.read_file_bytes("data/state.1") else panic("the reports are in this file")
+    cut = journal.find_bytes("unit-4") else panic("the fourth was saved")
+    scenarios.write_file("data/state.1", journal[..cut])
+    if is_killed {
+      start([])
+      expect ask("FITTED pump DE P1") == ["unit-1 1", "unit-2 1", "unit-3 1"]
+    } else {
+      expect scenarios.run_command(flags.join(" ")).exit_code == 4
+    }
+  })
+}
+
 test "a report that can't be saved isn't acknowledged, and can be sent again" {
   with_server(() => {
     set_disk_fault(:full)
