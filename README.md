@@ -161,10 +161,10 @@ that market and the others had `b`, both above zero. A `*` row takes those of al
 For speed, failures with nearly the same chance are taken together. That can move `ratio` by up to
 0.1% of its value, and a printed `p` by up to 0.2%.
 
-`evidence` allows for testing many batches at once, but not for asking every day, so take
-`weak` as a reason to watch. And `none` doesn't clear a batch: it may be too small to tell, or be
-hidden by a worse one, which `SCREEN` or `COMPARE` will show. But `COMPARE` allows for just its own
-two rows, so it overstates the evidence if you picked the pair for being a ranking's best and worst.
+`evidence` allows for testing many batches at once, but not for asking every day, so take `weak` as
+a reason to watch. And `none` doesn't clear a batch: it may be too small to tell, or be hidden by a
+worse one, which `SCREEN` or `COMPARE` will show. But `COMPARE` allows for just its own two rows, so
+it overstates the evidence if you picked the pair for being a ranking's best and worst.
 
 ### Screening against approved batches
 
@@ -288,8 +288,8 @@ also rely on two jobs that are only tested:
 Reports:
 - A part counts as failed only if a report named it as failed. Its hours stop at its failure, its
   removal or its unit's highest reading, and only reports change what's known of it.
-- A new unit has had no reading. Any accepted `HOURS`, `FAIL` or `REPLACE` is one. No other report or
-  command is, and none takes one away.
+- A new unit has had no reading. Any accepted `HOURS`, `FAIL` or `REPLACE` is one. No other report
+  or command is, and none takes one away.
 - A replacement starts at zero hours in its own batch, and shares no hours with the part before it.
 - A report is accepted just if it contradicts nothing, it's within the limits and, except for a
   `UNIT`, its unit and part are known. It's then stored under its serial number, and changes no

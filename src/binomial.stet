@@ -70,6 +70,8 @@ pub fn at_least(hits: Int, groups: [Trials]) -> F64 {
   require 0 <= hits <= groups.sum(trials => trials.count)
 
   if hits == 0 { return 1.0 }
+
+  // Up to the mean, this takes the misses' tail instead. For one hit, that's also far quicker.
   if hits > 1 and shortfall(hits, groups, 1.0) > 0.0 { return upper_tail(hits, groups) }
   misses = groups.sum(trials => trials.count) - hits
   1.0 - upper_tail(misses + 1, groups.map(trials => Trials { ..trials, odds: 1.0 / trials.odds }))
