@@ -132,7 +132,7 @@ fn check_seals(port: net.Port, query: Str, ending: Str) {
   rows = ask(port, query)
   if Clock.monotonic() - started > 10s { panic("a ranking took over ten seconds") }
   if rows.size != screened_batches { panic("a batch has no row") }
-  [row] = rows.filter(each => not each.contains(" none ")) else panic("just one should stand out")
+  [row] = rows.filter(each => each.words().get(8) != "none") else panic("just one should stand out")
   if not (row.starts_with("FR S7 ") and row.ends_with(ending)) { panic("S7 wasn't caught") }
 }
 
