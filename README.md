@@ -249,6 +249,10 @@ makes a batch look better than it is.
   you copy, move or restore the data folder, and take all of its files. A cut is then refused, with
   exit code 4. If a file may have been cut, have the gateways send all their reports again, which
   counts none twice, and check `EXCLUDED` and `APPROVED`.
+- **Don't swap the data folder under a running server.** A report may then get `OK` and land in the
+  folder that was moved away, so that it's missing after a restart.
+- **Copy the data folder before you upgrade.** This version opens what older ones saved, but an
+  older one may not start on data that this one has written.
 - **Every gateway is trusted with every unit.** Tokens are read only when the server starts, so to
   withdraw one, take it out of the file and restart.
 - **A gateway that times its replies might tell which units are excluded.** The replies themselves
