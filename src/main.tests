@@ -251,6 +251,27 @@ test "a bad argument leaves the connection open, but a line that isn't a command
   })
 }
 
+test "any command with the wrong number of arguments leaves the connection open, for either role" {
+  with_server(() => {
+    sign_in("client", each(gateway_token, engineer_token))
+    for line in [
+      "UNIT", "HOURS", "FAIL", "REPLACE", "SHOW", "CURVE", "RANK", "SCREEN", "COMPARE", "FITTED",
+      "EXCLUDE", "INCLUDE", "APPROVE", "UNAPPROVE", "MARKETS x", "EXCLUDED x", "APPROVED x",
+      "QUIT x",
+    ] {
+      reply = write_bytes("client", "{line}\n", 10s)
+      expect reply.bytes() == Rejection.args.reply().bytes and not reply.is_closed()
+    }
+  })
+}
+
+test "a blank line, a command in lower case or a second AUTH closes the connection" {
+  with_server(() => {
+    reply = write_bytes("gateway", "{each("", "rank lid", "AUTH {gateway_token}")}\n", 10s)
+    expect reply.bytes() == Rejection.unknown.reply().bytes and reply.is_closed()
+  })
+}
+
 test "reports that are sent together are each answered in order, and half a line waits" {
   with_server(() => {
     replies = send(
@@ -289,6 +310,15 @@ test "a line that is too long closes the connection" {
   with_server(() => {
     reply = write_bytes("gateway", "UNIT {"W".repeat(8_188)}\n", 10s)
     expect reply.bytes() == Rejection.too_long.reply().bytes and reply.is_closed()
+  })
+}
+
+test "a line may have 8,192 bytes before its line feed, and a longer report isn't kept" {
+  with_server(() => {
+    expect send("gateway", "UNIT T8 PL lid=A\n") == "OK\n"
+    expect send("gateway", "{"HOURS T8 7".pad_end(8_192)}\n") == "OK\n"
+    expect send("gateway", "{"HOURS T8 9".pad_end(8_193)}\n") == Rejection.too_long.reply()
+    expect ask("SHOW T8") == ["PL lid 1 A 7 running"]
   })
 }
 

@@ -58,6 +58,24 @@ test "MARKETS lists where each kind of part is, and in how many batches" {
   expect ask(state, "MARKETS") == ["motor DE 1", "pump DE 2", "pump FR 1"]
 }
 
+test "MARKETS leaves out a market where no unit counts, though its batches can be approved" {
+  var state = state_after([
+    "UNIT T6 ES lid=A",
+    "UNIT T7 IT lid=Z",
+    "HOURS T7 5",
+    "UNIT T8 PL lid=A",
+    "HOURS T8 0",
+  ])
+  for (market, batch) in [("DE", "A"), ("DE", "B"), ("DE", "G"), ("FR", "A"), ("FR", "B")] {
+    helpers.report_fleet(edit state, "lid {market} {batch}", 1, hours: 10, failed: 0)
+  }
+
+  expect decide(edit state, "EXCLUDE T7") == "OK\n"
+  expect ask(state, "MARKETS") == ["lid DE 3", "lid FR 2", "lid PL 1"]
+  expect decide(edit state, "APPROVE lid Z") == "OK\n"
+  expect decide(edit state, "APPROVE lid Y") == Rejection.no_data.reply()
+}
+
 test "EXCLUDED lists each unit that's set aside once, in order of serial" {
   serials = ["W", "W-", "W1", "W10", "W2", "W_", "w"]
   var state = state_after(["UNIT W11 DE pump=P1"])
@@ -101,6 +119,34 @@ test "FITTED is in order of serial, whichever units are excluded" {
   }
 
   expect ask(state, "FITTED pump DE A") == serials.map(serial => "{serial} 1")
+}
+
+// Of these four, only M10 counts. M1 and M3 have had no reading, and M2 and M3 are excluded.
+fn state_with_tubs() -> State {
+  var state = State()
+  for serial in ["M1", "M10", "M2", "M3"] {
+    expect tell(edit state, "UNIT {serial} DE tub=A") == "OK\n"
+  }
+
+  for serial in ["M10", "M2"] { expect tell(edit state, "HOURS {serial} 5") == "OK\n" }
+  for serial in ["M2", "M3"] { expect decide(edit state, "EXCLUDE {serial}") == "OK\n" }
+  state
+}
+
+test "FITTED lists the units that are in no figure" {
+  state = state_with_tubs()
+  expect ask(state, "FITTED tub DE A") == ["M1 1", "M10 1", "M2 1", "M3 1"]
+  expect ask(state, "CURVE tub DE A 0") == ["0 1 0 1.000000 - -"]
+}
+
+test "a wrong REPLACE takes a machine off FITTED's list, until it has a new serial" {
+  var state = state_with_tubs()
+  expect tell(edit state, "REPLACE M10 5 tub 1 B") == "OK\n"
+  expect decide(edit state, "EXCLUDE M10") == "OK\n"
+  expect ask(state, "FITTED tub DE A") == ["M1 1", "M2 1", "M3 1"]
+
+  expect tell(edit state, "UNIT M10b DE tub=A") == "OK\n"
+  expect ask(state, "FITTED tub DE A") == ["M1 1", "M10b 1", "M2 1", "M3 1"]
 }
 
 test "when one role's turns are all taken, the other's queries are still answered"

@@ -211,6 +211,43 @@ test "screening shows a poor batch that a worse one hides, and an approved one t
   expect ask(state, "SCREEN pump DE")[1] == poor_row
 }
 
+test "rows that tie are in order of market and then batch" {
+  var state = State()
+  for market in ["FR", "DE"] {
+    for batch in ["B", "A"] {
+      ship(edit state, market, batch, lives(failed: [10], quiet: []))
+    }
+  }
+
+  expect ask(state, "RANK pump") == [
+    "* A 2 2 2 2.00 1.00 0.687500 none",
+    "* B 2 2 2 2.00 1.00 0.687500 none",
+    "DE A 1 1 1 1.00 1.00 0.750000 none",
+    "DE B 1 1 1 1.00 1.00 0.750000 none",
+    "FR A 1 1 1 1.00 1.00 0.750000 none",
+    "FR B 1 1 1 1.00 1.00 0.750000 none",
+  ]
+}
+
+test "an approved batch is no baseline, and has no row, until one of its units has a reading" {
+  var state = State()
+  for batch in ["A", "B"] {
+    ship(edit state, "DE", batch, lives(failed: [10], quiet: []))
+  }
+
+  expect tell(edit state, "UNIT T5 DE pump=G") == "OK\n"
+  expect decide(edit state, "APPROVE pump G") == "OK\n"
+  expect ask(state, "SCREEN pump DE")
+    == ["DE A 1 1 0 0.00 - - untested 0", "DE B 1 1 0 0.00 - - untested 0"]
+
+  expect tell(edit state, "HOURS T5 10") == "OK\n"
+  expect ask(state, "SCREEN pump DE") == [
+    "DE A 1 1 1 0.50 inf 0.500000 none 1",
+    "DE B 1 1 1 0.50 inf 0.500000 none 1",
+    "DE G 1 0 0 0.00 - - untested 0",
+  ]
+}
+
 test "rows that tie are in order of batch, whichever are approved" {
   var state = State()
   for batch in ["A", "B", "C"] { ship(edit state, "DE", batch, pumps(0, 1)) }
