@@ -36,57 +36,108 @@ pub fn parse_sign_in(line: [u8]) -> Text? {
   token
 }
 
+// Each command has one arm, which checks its own arguments. So only a word that has no arm is
+// `unknown`, which closes the connection.
 pub fn parse(line: [u8]) -> Request {
   text = line.utf8_lossy()
   words = text.words().list()
-  match words[..] {
-    ["UNIT", serial, market, ..] => {
-      unit = Unit(parse_name(market), words[3..].map(parse_original))
-      :report(:register(parse_name(serial), unit))
+  [command, ..] = words else fail Rejection.unknown
+  args = words[1..]
+  match command {
+    "UNIT" => :report(parse_unit(args))
+    "HOURS" => :report(parse_reading(args))
+    "FAIL" => :report(parse_failure(args))
+    "REPLACE" => :report(parse_replacement(args))
+    "SHOW" => :query(:show(parse_serial(args)))
+    "CURVE" => :query(parse_curve(args))
+    "RANK" => :query(parse_ranking(:all, args))
+    "SCREEN" => :query(parse_ranking(:approved, args))
+    "COMPARE" => :query(parse_comparison(args))
+    "FITTED" => :query(parse_fitted(args))
+    "MARKETS" => without_args(:query(:markets), args)
+    "EXCLUDED" => without_args(:query(:excluded), args)
+    "APPROVED" => without_args(:query(:approved), args)
+    "EXCLUDE" => :decision(:exclude(parse_serial(args)))
+    "INCLUDE" => :decision(:include(parse_serial(args)))
+    "APPROVE" => {
+      (kind, batch) = parse_batch(args)
+      :decision(:approve(kind, batch))
     }
-    ["HOURS", serial, at] => parse_record(serial, at, :reading)
-    ["FAIL", serial, at, kind, number] =>
-      parse_record(serial, at, :failure(parse_name(kind), parse_part_number(number)))
-    ["REPLACE", serial, at, kind, number, batch] => {
-      event = Event.replacement(parse_name(kind), parse_part_number(number), parse_name(batch))
-      parse_record(serial, at, event)
+    "UNAPPROVE" => {
+      (kind, batch) = parse_batch(args)
+      :decision(:unapprove(kind, batch))
     }
-    ["SHOW", serial] => :query(:show(parse_name(serial)))
-    ["CURVE", kind, market, batch, ..] =>
-      :query(:curve(parse_group(kind, market), parse_name(batch), words[4..].map(parse_hours)))
-    ["RANK" | "SCREEN" | "COMPARE", ..] => :query(parse_ranking(words))
-    ["FITTED", kind, market, batch] => :query(:fitted(parse_group(kind, market), parse_name(batch)))
-    ["MARKETS"] => :query(:markets)
-    ["EXCLUDED"] => :query(:excluded)
-    ["EXCLUDE", serial] => :decision(:exclude(parse_name(serial)))
-    ["INCLUDE", serial] => :decision(:include(parse_name(serial)))
-    ["APPROVED"] => :query(:approved)
-    ["APPROVE", kind, batch] => :decision(:approve(parse_name(kind), parse_name(batch)))
-    ["UNAPPROVE", kind, batch] => :decision(:unapprove(parse_name(kind), parse_name(batch)))
-    ["QUIT"] => :quit
-    [word, ..] if is_command(word) => fail Rejection.args
+    "QUIT" => without_args(:quit, args)
     else => fail Rejection.unknown
   }
 }
 
-fn is_command(word: Str) -> Bool {
-  word is "UNIT" | "HOURS" | "FAIL" | "REPLACE" | "SHOW" | "CURVE" | "FITTED" | "MARKETS"
-    | "EXCLUDED" | "EXCLUDE" | "INCLUDE" | "APPROVED" | "APPROVE" | "UNAPPROVE" | "QUIT"
+fn without_args(take request: Request, args: [Str]) -> Request {
+  if not args.is_empty() { fail Rejection.args }
+  request
 }
 
-// These queries may end with upto=hours, which can't be mistaken for a name.
-fn parse_ranking(words: [Str]) -> Query {
-  upto = words.last()?.strip_prefix("upto=")
-  match if upto is none { words } else { words[..words.size - 1] } {
-    ["RANK", kind, market] => :rank_market(parse_group(kind, market), parse_terms(:all, upto))
-    ["RANK", kind] => :rank_kind(parse_name(kind), parse_terms(:all, upto))
-    ["SCREEN", kind, market] =>
-      :rank_market(parse_group(kind, market), parse_terms(:approved, upto))
-    ["SCREEN", kind] => :rank_kind(parse_name(kind), parse_terms(:approved, upto))
-    ["COMPARE", kind, market, first, second] =>
-      :compare(parse_group(kind, market), parse_name(first), parse_name(second), parse_upto(upto))
+fn parse_serial(args: [Str]) -> Name {
+  [serial] = args else fail Rejection.args
+  parse_name(serial)
+}
+
+fn parse_batch(args: [Str]) -> (Name, Name) {
+  [kind, batch] = args else fail Rejection.args
+  (parse_name(kind), parse_name(batch))
+}
+
+fn parse_unit(args: [Str]) -> Report {
+  [serial, market, ..] = args else fail Rejection.args
+  unit = Unit(parse_name(market), args[2..].map(parse_original))
+  :register(parse_name(serial), unit)
+}
+
+fn parse_reading(args: [Str]) -> Report {
+  [serial, at] = args else fail Rejection.args
+  parse_record(serial, at, :reading)
+}
+
+fn parse_failure(args: [Str]) -> Report {
+  [serial, at, kind, number] = args else fail Rejection.args
+  parse_record(serial, at, :failure(parse_name(kind), parse_part_number(number)))
+}
+
+fn parse_replacement(args: [Str]) -> Report {
+  [serial, at, kind, number, batch] = args else fail Rejection.args
+  event = Event.replacement(parse_name(kind), parse_part_number(number), parse_name(batch))
+  parse_record(serial, at, event)
+}
+
+fn parse_curve(args: [Str]) -> Query {
+  [kind, market, batch, ..] = args else fail Rejection.args
+  :curve(parse_group(kind, market), parse_name(batch), args[3..].map(parse_hours))
+}
+
+fn parse_fitted(args: [Str]) -> Query {
+  [kind, market, batch] = args else fail Rejection.args
+  :fitted(parse_group(kind, market), parse_name(batch))
+}
+
+fn parse_ranking(against: Against, args: [Str]) -> Query {
+  (names, upto) = split_upto(args)
+  match names {
+    [kind, market] => :rank_market(parse_group(kind, market), parse_terms(against, upto))
+    [kind] => :rank_kind(parse_name(kind), parse_terms(against, upto))
     else => fail Rejection.args
   }
+}
+
+fn parse_comparison(args: [Str]) -> Query {
+  (names, upto) = split_upto(args)
+  [kind, market, first, second] = names else fail Rejection.args
+  :compare(parse_group(kind, market), parse_name(first), parse_name(second), parse_upto(upto))
+}
+
+// Takes off a last argument of upto=hours, which can't be mistaken for a name.
+fn split_upto(args: [Str]) -> ([Str], Str?) {
+  upto = args.last()?.strip_prefix("upto=")
+  (if upto is none { args } else { args[..args.size - 1] }, upto)
 }
 
 fn parse_terms(against: Against, upto: Str?) -> Terms { Terms { against, upto: parse_upto(upto) } }
@@ -94,8 +145,8 @@ fn parse_terms(against: Against, upto: Str?) -> Terms { Terms { against, upto: p
 // No part is older than `max_hours`, so that cuts no life short.
 fn parse_upto(hours: Str?) -> Hours { parse_hours(hours else return max_hours) }
 
-fn parse_record(serial: Str, at: Str, event: Event) -> Request {
-  :report(:record(parse_name(serial), parse_hours(at), event))
+fn parse_record(serial: Str, at: Str, event: Event) -> Report {
+  :record(parse_name(serial), parse_hours(at), event)
 }
 
 fn parse_name(word: Str) -> Name { Name.of(word) else fail Rejection.bad_name }
