@@ -56,7 +56,7 @@ test "a tally against a baseline is exactly the one that comparing the two gives
 ) {
   own = ours.map(((hours, has_failed)) => Life { hours, has_failed })
   others = theirs.map(((hours, has_failed)) => Life { hours, has_failed })
-  expect Baseline(others).tally_of(own) == compare([own, others])[0]
+  expect tally_against(own, Pool(others)) == compare([own, others])[0]
 }
 
 fn draw_lives(edit rng: random.Rng, size: Size) -> List<Life> {
@@ -66,8 +66,8 @@ fn draw_lives(edit rng: random.Rng, size: Size) -> List<Life> {
 test "so it is when the baseline is large enough for failures to be taken in runs" (seed: u64) {
   var rng = random.new(seed)
   (own, others) = (draw_lives(edit rng, each(1, 20, 1_000)), draw_lives(edit rng, 1_000))
-  expect Baseline(others).tally_of(own) == compare([own, others])[0]
+  expect tally_against(own, Pool(others)) == compare([own, others])[0]
 }
 
-expect Baseline(published.treated()).tally_of(published.placebo())
+expect tally_against(published.placebo(), Pool(published.treated()))
   == compare([published.placebo(), published.treated()])[0]

@@ -1,8 +1,9 @@
 // Chooses which batches to compare, and says how strong the evidence against each one is.
 part screening
 
+import ./hazards { Pool }
 import ./list_lemmas
-import ./log_rank { Baseline, Tally }
+import ./log_rank { Tally }
 import ./parts { Life }
 import ./rejection { Rejection }
 import ./state { Group, State }

@@ -116,8 +116,10 @@ fn screen_unapproved(state: State, group: Group, batches: [Name], upto: Hours) -
     every row in result {
       identical(
         row.tally,
-        Baseline(approved_lives(state, group, batches, upto).flatten())
-          .tally_of(lives_upto(state, group, row.batch, upto)),
+        log_rank.tally_against(
+          lives_upto(state, group, row.batch, upto),
+          Pool(approved_lives(state, group, batches, upto).flatten()),
+        ),
       )
     }
   }
@@ -129,7 +131,7 @@ fn screen_unapproved(state: State, group: Group, batches: [Name], upto: Hours) -
   spec pooled = lives.flat_map(each => each)
   proof flat_map_same(approved, batch => lives_upto(state, group, batch, upto), lives, each => each)
 
-  baseline = Baseline(lives.flatten())
+  baseline = Pool(lives.flatten())
   prove every own in others {
     every tally: Tally {
       if tally.has_counts_against(lives_upto(state, group, own, upto), baseline.cohort.lives) {
@@ -142,6 +144,7 @@ fn screen_unapproved(state: State, group: Group, batches: [Name], upto: Hours) -
 
   others.map(batch => {
     own = read_lives(state, group, batch, upto)
-    comparison_of(group, batch, own, baseline.cohort.lives.size, baseline.tally_of(own))
+    tally = log_rank.tally_against(own, baseline)
+    comparison_of(group, batch, own, baseline.cohort.lives.size, tally)
   })
 }
