@@ -48,8 +48,22 @@ fn read_lives(state: State, group: Group, batch: Name, upto: Hours) -> List<Life
   state.lives(group, batch).map(life => life.upto(upto))
 }
 
-// Whether this has the counts of one of these batches against the others that the terms allow, from
-// just one group.
+// The parts that the terms hold `own` against, all taken as one batch.
+spec fn baseline_of(
+  own: Name,
+  state: State,
+  group: Group,
+  batches: [Name],
+  terms: Terms,
+) -> [Life] {
+  batches
+    .filter(
+      batch => batch != own and (terms.against is :all or state.is_approved(group.kind, batch))
+    )
+    .flat_map(batch => lives_upto(state, group, batch, terms.upto))
+}
+
+// Whether this has the counts of one of these batches against its baseline, from just one group.
 pub spec fn Comparison.is_fair(
   self,
   state: State,
@@ -58,40 +72,40 @@ pub spec fn Comparison.is_fair(
   terms: Terms,
 ) -> Bool {
   own = lives_upto(state, group, @batch, terms.upto)
+  baseline = baseline_of(@batch, state, group, batches, terms)
   @market == group.market
     and batches.has(@batch)
     and @parts == own.size
     and @parts > 0
     and @failed == own.count(life => life.has_failed)
-    and match terms.against {
-      :all =>
-        @tally.has_counts_of(own, batches.map(batch => lives_upto(state, group, batch, terms.upto)))
-      :approved => {
-        baseline = baseline_of(@batch, state, group, batches, terms.upto)
-        @baseline == baseline.size and @tally.has_counts_against(own, baseline)
-      }
-    }
+    and @baseline == baseline.size
+    and @tally.has_counts_against(own, baseline)
 }
 
-// Whether there's a fair row for each of these batches, and no other row.
+// Whether there's one fair row for each of these batches, and no other row.
 pub spec fn is_ranking(
-  findings: [Finding],
+  rows: [Comparison],
   state: State,
   group: Group,
   batches: [Name],
   terms: Terms,
 ) -> Bool {
   batches.all_distinct(batch => batch)
-    and findings.size == batches.size
+    and rows.all_distinct(row => row.batch)
+    and rows.size == batches.size
     and (every batch in batches {
-      any finding in findings { finding.comparison.batch == batch }
+      any row in rows { row.batch == batch }
     })
-    and every finding in findings { finding.comparison.is_fair(state, group, batches, terms) }
+    and every row in rows { row.is_fair(state, group, batches, terms) }
+}
+
+pub spec fn rows_of(findings: [Finding]) -> [Comparison] {
+  findings.map(finding => finding.comparison)
 }
 
 pub fn in_market(state: State, group: Group, terms: Terms) -> List<Finding> {
   claim if succeeds {
-    is_ranking(result, state, group, state.batches(group), terms)
+    is_ranking(rows_of(result), state, group, state.batches(group), terms)
   }
 
   rank(compare_in_market(state, group, terms))
@@ -106,7 +120,7 @@ pub fn head_to_head(
   upto: Hours,
 ) -> List<Finding> {
   claim if succeeds {
-    is_ranking(result, state, group, [first, second], Terms { against: :all, upto })
+    is_ranking(rows_of(result), state, group, [first, second], Terms { against: :all, upto })
   }
 
   claim succeeds
@@ -115,7 +129,7 @@ pub fn head_to_head(
       and not state.lives_of(group, second).is_empty())
 
   if first == second { fail Rejection.same }
-  rank(compare(state, group, [first, second], upto))
+  rank(compare_with_rest(state, group, [first, second], upto))
 }
 
 // A bad batch that was spread thinly may not stand out in any one market, so each batch that went
@@ -123,7 +137,7 @@ pub fn head_to_head(
 pub fn in_every_market(state: State, kind: Name, terms: Terms) -> List<Finding> {
   // The rows are those of the separate markets, once each, and sums of those.
   claim if succeeds and compare_in_each_market(state, kind, terms) returns separate {
-    result.map(finding => finding.comparison).count(row => row.market is not none) == separate.size
+    rows_of(result).count(row => row.market is not none) == separate.size
       and (every comparison in separate {
         any finding in result { identical(finding.comparison, comparison) }
       })
@@ -135,14 +149,14 @@ pub fn in_every_market(state: State, kind: Name, terms: Terms) -> List<Finding> 
 
   // Every batch that went to several markets has its sum.
   claim if succeeds and compare_in_each_market(state, kind, terms) returns separate {
-    has_every_sum(result.map(finding => finding.comparison), separate)
+    has_every_sum(rows_of(result), separate)
   }
 
   separate = compare_in_each_market(state, kind, terms)
-  combined = combine_by_batch(separate)
+  sums = sums_by_batch(separate)
   prove separate.count(row => row.market is not none) == separate.size
-  prove combined.count(row => row.market is not none) == 0
-  rank(separate + combined)
+  prove sums.count(row => row.market is not none) == 0
+  rank(separate + sums)
 }
 
 fn compare_in_each_market(state: State, kind: Name, terms: Terms) -> List<Comparison> {
@@ -196,23 +210,23 @@ spec fn has_row(comparisons: [Comparison], group: Group, batch: Name) -> Bool {
   }
 }
 
-fn combine_by_batch(separate: [Comparison]) -> List<Comparison> {
+fn sums_by_batch(separate: [Comparison]) -> List<Comparison> {
   claim every comparison in result { comparison.is_sum_of(separate) }
   claim has_every_sum(result, separate)
 
-  var combined = List<Comparison>()
+  var sums = List<Comparison>()
   by_batch = separate.group_by(comparison => comparison.batch)
   for batch, markets in by_batch {
     invariant every passed, rows in by_batch {
       if not _rest.has(passed) and rows.size > 1 {
-        any row in combined { row.batch == passed }
+        any row in sums { row.batch == passed }
       }
     }
 
-    if markets.size > 1 { combined.push(combine(batch, markets)) }
+    if markets.size > 1 { sums.push(sum_of(batch, markets)) }
   }
 
-  combined
+  sums
 }
 
 spec fn has_every_sum(rows: [Comparison], separate: [Comparison]) -> Bool {
@@ -235,7 +249,7 @@ spec fn Comparison.is_sum_of(self, separate: [Comparison]) -> Bool {
     and @tally.total == markets.sum(each => each.tally.total)
 }
 
-fn combine(batch: Name, markets: [Comparison]) -> Comparison {
+fn sum_of(batch: Name, markets: [Comparison]) -> Comparison {
   Comparison {
     market: none,
     batch,
@@ -246,49 +260,27 @@ fn combine(batch: Name, markets: [Comparison]) -> Comparison {
   }
 }
 
-spec fn has_fair_rows(
-  rows: [Comparison],
-  state: State,
-  group: Group,
-  batches: [Name],
-  terms: Terms,
-) -> Bool {
-  rows.size == batches.size
-    and rows.all_distinct(row => row.batch)
-    and (every batch in batches {
-      any row in rows { row.batch == batch }
-    })
-    and every row in rows { row.is_fair(state, group, batches, terms) }
-}
-
 // In order of batch.
 fn compare_in_market(state: State, group: Group, terms: Terms) -> List<Comparison> {
   claim if succeeds {
-    has_fair_rows(result, state, group, state.batches(group), terms)
+    is_ranking(result, state, group, state.batches(group), terms)
   }
 
   batches = state.batches(group)
   match terms.against {
-    :all => compare(state, group, batches, terms.upto)
+    :all => compare_with_rest(state, group, batches, terms.upto)
     :approved => screen(state, group, batches, terms.upto)
   }
 }
 
 // Holds each of these batches against the rest of them, in just one group.
-fn compare(state: State, group: Group, batches: [Name], upto: Hours) -> List<Comparison> {
+fn compare_with_rest(state: State, group: Group, batches: [Name], upto: Hours) -> List<Comparison> {
+  proved require batches.all_distinct(batch => batch)
   claim succeeds == every batch in batches { not state.lives_of(group, batch).is_empty() }
   claim if succeeds {
     result.size == batches.size and every i, comparison in result {
       comparison.batch == batches[i]
         and comparison.is_fair(state, group, batches, Terms { against: :all, upto })
-    }
-  }
-
-  claim if succeeds {
-    every comparison in result {
-      comparison.baseline
-        == batches.map(batch => lives_upto(state, group, batch, upto)).sum(each => each.size)
-          - comparison.parts
     }
   }
 
@@ -304,10 +296,43 @@ fn compare(state: State, group: Group, batches: [Name], upto: Hours) -> List<Com
   prove lives == batches.map(batch => lives_upto(state, group, batch, upto))
   tallies = log_rank.compare(lives)
   parts = lives.sum(own => own.size)
+  prove every i, batch in batches {
+    rest = baseline_of(batch, state, group, batches, Terms { against: :all, upto })
+    tallies[i].has_counts_against(lives[i], rest) and rest.size == parts - lives[i].size
+  } by {
+    rest_is_baseline(tallies[i], state, group, batches, upto, i)
+  }
+
   List.filled_by(
     batches.size,
     i => comparison_of(group, batches[i], lives[i], parts - lives[i].size, tallies[i]),
   )
+}
+
+// The batches on either side of one, taken together, are its baseline.
+proof fn rest_is_baseline(
+  tally: Tally,
+  state: State,
+  group: Group,
+  batches: [Name],
+  upto: Hours,
+  at: Int,
+) {
+  spec lives = batches.map(batch => lives_upto(state, group, batch, upto))
+
+  require batches.all_distinct(batch => batch), 0 <= at < batches.size
+  require tally.has_counts_of(lives[at], lives)
+
+  spec baseline = baseline_of(batches[at], state, group, batches, Terms { against: :all, upto })
+  claim tally.has_counts_against(lives[at], baseline)
+  claim baseline.size == lives.sum(each => each.size) - lives[at].size
+
+  spec others = batches[..at] + batches[at + 1..]
+  spec rest = lives[..at] + lives[at + 1..]
+  prove batches.filter(batch => batch != batches[at]) == others
+  flat_map_same(others, batch => lives_upto(state, group, batch, upto), rest, each => each)
+  log_rank.others_are_one_batch(tally, lives, at)
+  list_lemmas.joined_size(rest)
 }
 
 fn comparison_of(
@@ -324,9 +349,7 @@ fn comparison_of(
 // The strongest evidence comes first, and batches that couldn't be tested come last.
 fn rank(take comparisons: List<Comparison>) -> List<Finding> {
   claim fails == (old comparisons).is_empty()
-  claim if succeeds {
-    is_permutation(result.map(finding => finding.comparison), old comparisons)
-  }
+  claim if succeeds { is_permutation(rows_of(result), old comparisons) }
 
   if comparisons.is_empty() { fail Rejection.no_data }
   tests = comparisons.count(comparison => comparison.tally.is_tested())

@@ -1,18 +1,11 @@
 // Holds each batch of a group against just the approved ones.
 part of rankings
 
-// The parts of the approved batches other than `own`, all taken as one batch.
-spec fn baseline_of(own: Name, state: State, group: Group, batches: [Name], upto: Hours) -> [Life] {
-  batches
-    .filter(batch => batch != own and state.is_approved(group.kind, batch))
-    .flat_map(batch => lives_upto(state, group, batch, upto))
-}
-
 // In order of batch, which settles ties as it does in RANK.
 fn screen(state: State, group: Group, batches: [Name], upto: Hours) -> List<Comparison> {
   proved require batches.all_distinct(batch => batch)
   spec terms = Terms { against: :approved, upto }
-  claim if succeeds { has_fair_rows(result, state, group, batches, terms) }
+  claim if succeeds { is_ranking(result, state, group, batches, terms) }
 
   var comparisons =
     screen_approved(state, group, batches, upto) + screen_unapproved(state, group, batches, upto)
@@ -55,47 +48,19 @@ fn screen_approved(state: State, group: Group, batches: [Name], upto: Hours) -> 
   }
 
   approved = batches.filter(batch => state.is_approved(group.kind, batch))
-  rows = compare(state, group, approved, upto)
-  prove every i, row in rows {
-    row.is_fair(state, group, batches, Terms { against: :approved, upto })
+  rows = compare_with_rest(state, group, approved, upto)
+  prove every row in rows {
+    baseline_of(row.batch, state, group, approved, Terms { against: :all, upto })
+      == baseline_of(row.batch, state, group, batches, Terms { against: :approved, upto })
   } by {
-    rest_is_baseline(row, state, group, batches, upto, i)
+    list_lemmas.filter_twice(
+      batches,
+      batch => state.is_approved(group.kind, batch),
+      batch => batch != row.batch,
+    )
   }
 
   rows
-}
-
-// For an approved batch, the rest of the approved ones are just its baseline.
-proof fn rest_is_baseline(
-  row: Comparison,
-  state: State,
-  group: Group,
-  batches: [Name],
-  upto: Hours,
-  at: Int,
-) {
-  spec approved = batches.filter(batch => state.is_approved(group.kind, batch))
-  spec lives = approved.map(batch => lives_upto(state, group, batch, upto))
-
-  require batches.all_distinct(batch => batch), 0 <= at < approved.size, approved[at] == row.batch
-  require row.is_fair(state, group, approved, Terms { against: :all, upto })
-  require row.baseline == lives.sum(each => each.size) - row.parts
-
-  claim row.is_fair(state, group, batches, Terms { against: :approved, upto })
-
-  spec others = approved[..at] + approved[at + 1..]
-  spec rest = lives[..at] + lives[at + 1..]
-  prove approved.all_distinct(batch => batch)
-  prove approved.filter(batch => batch != row.batch) == others
-
-  list_lemmas.filter_twice(
-    batches,
-    batch => state.is_approved(group.kind, batch),
-    batch => batch != row.batch,
-  )
-  flat_map_same(others, batch => lives_upto(state, group, batch, upto), rest, each => each)
-  log_rank.others_are_one_batch(row.tally, lives, at)
-  list_lemmas.joined_size(rest)
 }
 
 // Each of the others has the same baseline, which is all of the approved batches.
