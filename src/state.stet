@@ -1,5 +1,5 @@
 // The stored data, and the rule that every change to it has to follow.
-part approvals, fitted, listings
+part approvals, exclusions, fitted, listings
 
 import server/saved_state
 import server/store
@@ -172,64 +172,6 @@ pub fn State.record(edit self, serial: Name, at: Hours, event: Event) {
   @units.put(serial, unit)
 }
 
-// Takes the unit out of the figures. If it's already out, the first engineer's name stays.
-pub fn State.exclude(edit self, serial: Name, by: Str) {
-  claim match (old @units).row(serial) {
-    none => fails Rejection.no_unit
-    some(unit) => succeeds and @units.row(serial) == unit.with_exclusion(unit.excluded_by else by)
-  }
-
-  claim if (old @units).row(serial)?.is_excluded() != false { identical(self, old self) }
-  claim @units.differs_only_at(old @units, serial)
-
-  var unit = @unit(serial)
-  if unit.is_excluded() { return }
-  unit.excluded_by = by
-  @units.put(serial, unit)
-}
-
-pub fn State.include(edit self, serial: Name) {
-  claim match (old @units).row(serial) {
-    none => fails Rejection.no_unit
-    some(unit) => succeeds and @units.row(serial) == unit.with_exclusion(none)
-  }
-
-  claim if (old @units).row(serial)?.is_excluded() != true { identical(self, old self) }
-  claim @units.differs_only_at(old @units, serial)
-
-  var unit = @unit(serial)
-  if not unit.is_excluded() { return }
-  unit.excluded_by = none
-  @units.put(serial, unit)
-}
-
-pub data Exclusion { serial: Name, market: Name, by: Text }
-
-// In order of serial number.
-pub fn State.exclusions(self) -> List<Exclusion> {
-  // Each excluded unit is listed just once, with its market and its engineer, and no other is.
-  claim result.all_distinct(exclusion => exclusion.serial)
-  claim every exclusion in result {
-    @row(exclusion.serial) is some(unit)
-      and unit.market == exclusion.market
-      and unit.excluded_by == exclusion.by
-  }
-
-  claim every serial: Name {
-    if @row(serial) is some(unit) and unit.is_excluded() {
-      any exclusion in result { exclusion.serial == serial }
-    }
-  }
-
-  serials = @units.all_with_key(it => it.excluded, excluded_key).keys()
-  serials.map(serial => @exclusion_of(serial) else panic("only an excluded unit has this key"))
-}
-
-fn State.exclusion_of(self, serial: Name) -> Exclusion? {
-  (market, by) = try @units.read(serial, unit => (unit.market, unit.excluded_by))
-  Exclusion { serial, market, by: try by }
-}
-
 // A life for each part of this kind, market and batch, found by looking at every unit that has had
 // a reading and isn't excluded.
 pub spec fn State.lives_of(self, group: Group, batch: Name) -> [Life] {
@@ -244,36 +186,25 @@ spec fn Group.lives_in(self, unit: Unit, batch: Name) -> [Life] {
   }
 }
 
-// The parts behind every query are the same as if the excluded units had never been reported.
-pub proof fn excluded_is_as_if_unreported(state: State, without: State, group: Group, batch: Name) {
-  require without.units.entries()
-    == state.units.entries().filter(entry => entry.1.excluded_by is none)
-
-  claim state.lives_of(group, batch) == without.lives_of(group, batch)
-
-  filter_flat_map(
-    state.units.entries(),
-    entry => entry.1.excluded_by is none,
-    entry => group.lives_in(entry.1, batch),
-  )
-}
-
-// The same goes for the units that have had no reading.
-pub proof fn unobserved_is_as_if_unreported(
+// Take away any of the units that are excluded or have had no reading, and the parts behind every
+// query are the same.
+pub proof fn uncounted_is_as_if_unreported(
   state: State,
   without: State,
+  taken: Set<Name>,
   group: Group,
   batch: Name,
 ) {
-  require without.units.entries() == state.units.entries().filter(entry => entry.1.is_observed)
+  spec entries = state.units.entries()
+
+  require without.units.entries() == entries.filter(entry => not taken.has(entry.0))
+  require every (serial, unit) in entries {
+    if taken.has(serial) { unit.excluded_by is not none or not unit.is_observed }
+  }
 
   claim state.lives_of(group, batch) == without.lives_of(group, batch)
 
-  filter_flat_map(
-    state.units.entries(),
-    entry => entry.1.is_observed,
-    entry => group.lives_in(entry.1, batch),
-  )
+  filter_flat_map(entries, entry => not taken.has(entry.0), entry => group.lives_in(entry.1, batch))
 }
 
 pub fn State.lives(self, group: Group, batch: Name) -> List<Life> {
