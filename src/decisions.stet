@@ -55,7 +55,7 @@ pub fn answer(edit state: State, decision: Decision, by: Str) -> Text {
 
   // A decision on a batch is accepted just if some unit has had it, and then it has taken effect.
   claim if decision is :approve(kind, batch) | :unapprove(kind, batch) {
-    (result == "OK\n") == (old state).has_had(kind, batch)
+    (result == "OK\n") == (old state).has_batch(kind, batch)
   }
 
   // Nothing else sets or clears an approval.

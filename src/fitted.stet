@@ -8,7 +8,7 @@ pub data Fitting { serial: Name, number: PartNumber }
 // the recall too, and a gateway mustn't be able to tell which they are.
 pub fn State.fitted(self, group: Group, batch: Name) -> List<Fitting> {
   // It's refused just if no unit in this market has ever had such a part.
-  claim if any serial: Name { @has_had_key(serial, (group.kind, group.market, batch)) } {
+  claim if any serial: Name { @has_had(serial, (group.kind, group.market, batch)) } {
     succeeds
   } else {
     fails Rejection.no_data
@@ -59,13 +59,9 @@ spec fn State.has_fitting(self, fitting: Fitting, group: Group, batch: Name) -> 
     and unit.has_fitted(group.kind, batch, fitting.number)
 }
 
-spec fn State.has_had_key(self, serial: Name, key: BatchKey) -> Bool {
-  @row(serial) is some(unit) and is_key_of(key, unit.market, unit.slots)
-}
-
 // The units that have ever had a part with this key, whether or not they count, in order.
 fn State.serials_under(self, key: BatchKey) -> List<Name> {
-  claim every serial: Name { result.has(serial) == @has_had_key(serial, key) }
+  claim every serial: Name { result.has(serial) == @has_had(serial, key) }
   claim every i in 0..result.size {
     every j in 0..i { result[j] < result[i] }
   }

@@ -1,5 +1,5 @@
 // The stored data, and the rule that every change to it has to follow.
-part approvals, exclusions, fitted, listings
+part approvals, exclusions, fitted, indexes, listings
 
 import server/saved_state
 import server/store
@@ -14,79 +14,6 @@ import ./values { Hours, Name }
 pub data Group { kind: Name, market: Name }
 
 pub Group is Ordered
-
-// A kind of part, a unit's market and that part's batch.
-type BatchKey = (Name, Name, Name)
-
-// The excluded units all share one key, so a walk finds them in order of serial number.
-const excluded_key = 0
-
-// `uncounted_batch` has the units that are excluded, or have had no reading. No figure comes from
-// it, but FITTED lists its units, and a batch that's only there can still be approved. It also
-// keeps excluded units' reports about as slow as others, since indexing is most of the work.
-data UnitIndexes {
-  batch: store.Index<BatchKey>,
-  uncounted_batch: store.Index<BatchKey>,
-  excluded: store.Index<Int>,
-}
-
-UnitIndexes is store.Indexes<Name, Unit> {
-  fn add_keys(edit self, _serial: Name, unit: Unit) {
-    // A unit that counts is found under each part that it has ever had, and under nothing else.
-    claim every key: BatchKey {
-      @batch.has(key) == ((old @batch).has(key) or counts_under(key, unit))
-    }
-
-    claim every key: BatchKey {
-      @uncounted_batch.has(key)
-        == ((old @uncounted_batch).has(key)
-          or (not unit.counts() and is_key_of(key, unit.market, unit.slots)))
-    }
-
-    claim every key: Int {
-      @excluded.has(key)
-        == ((old @excluded).has(key) or (key == excluded_key and unit.is_excluded()))
-    }
-
-    if unit.is_excluded() { @excluded.add(excluded_key) }
-    if unit.counts() {
-      add_batch_keys(edit @batch, unit)
-    } else {
-      add_batch_keys(edit @uncounted_batch, unit)
-    }
-  }
-}
-
-fn add_batch_keys(edit index: store.Index<BatchKey>, unit: Unit) {
-  claim every key: BatchKey {
-    index.has(key) == ((old index).has(key) or is_key_of(key, unit.market, unit.slots))
-  }
-
-  for done, slot in unit.slots {
-    // The index has gained the keys of the slots so far, and then those of this one's parts so far.
-    invariant every key: BatchKey {
-      index.has(key) == ((old index).has(key) or is_key_of(key, unit.market, unit.slots[..done]))
-    }
-
-    spec earlier = index
-    for added, part in slot.parts {
-      invariant every key: BatchKey {
-        is_added = any each in slot.parts[..added] { key == (slot.kind, unit.market, each.batch) }
-        index.has(key) == (earlier.has(key) or is_added)
-      }
-
-      index.add((slot.kind, unit.market, part.batch))
-    }
-  }
-}
-
-spec fn counts_under(key: BatchKey, unit: Unit) -> Bool {
-  unit.counts() and is_key_of(key, unit.market, unit.slots)
-}
-
-spec fn is_key_of(key: BatchKey, market: Name, slots: [Slot]) -> Bool {
-  key.1 == market and any slot in slots { slot.has_held(key.0, key.2) }
-}
 
 // Units are keyed by their serial numbers, and approvals by a kind and a batch. Each approval holds
 // its engineer's name.
