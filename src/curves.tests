@@ -1,4 +1,5 @@
 import ./published
+import ./samples { Age, lives_of }
 
 fn Point.rounded(self) -> Text {
   survival = @survival else return "{@at_risk} unknown"
@@ -25,12 +26,10 @@ test "the curve and its intervals match the textbook's" {
 
 expect Curve(published.placebo()).at(23).rounded() == "1 0"
 expect Curve([]).at(0).rounded() == "0 unknown"
-expect Curve(published.lives(failed: [0], quiet: [0, 9, 9])).at(0).survival == 0.75
-
-type Age = Int where 0 <= it <= 6  // With so few, ties are common.
+expect Curve(samples.lives(failed: [0], quiet: [0, 9, 9])).at(0).survival == 0.75
 
 test "survival is the product of each hour's share of survivors" (sample: List<(Age, Bool)>) {
-  curve = Curve(sample.map(((hours, has_failed)) => Life { hours, has_failed }))
+  curve = Curve(lives_of(sample))
   var expected = 1.0
   for age in 0..=7 {
     point = curve.at(age)

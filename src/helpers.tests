@@ -1,5 +1,6 @@
 // Lets tests speak the protocol to a plain State, with no server or disk.
 import ./decisions
+import ./parts { Life }
 import ./protocol
 import ./queries
 import ./reports
@@ -23,17 +24,20 @@ pub fn state_after(lines: [Str]) -> State {
   state
 }
 
-// Reports `size` units that have run for `hours`, with `failed` failures spread evenly over those.
-// `names` is a kind, a market and a batch, and "pump DE A" gets the serials pump/DE/A/1 and so on.
-pub fn report_fleet(edit state: State, names: Str, size: Int, hours: Int, failed: Int) {
-  [kind, market, batch] = names.words().list() else panic("a fleet has three names")
-  for i in 1..=size {
-    serial: Text = "{kind}/{market}/{batch}/{i}"
-    expect tell(edit state, "UNIT {serial} {market} {kind}={batch}") == "OK\n"
-    expect tell(edit state, "HOURS {serial} {hours}") == "OK\n"
-    if i <= failed {
-      expect tell(edit state, "FAIL {serial} {hours * i / failed} {kind} 1") == "OK\n"
+// Reports a unit for each life. `names` is a kind, a market and a batch, and "pump DE A" gets the
+// serials pump/DE/A/1 and so on.
+pub fn ship(edit state: State, names: Str, lives: [Life]) {
+  [kind, market, batch] = names.words().list() else panic("a batch has three names")
+  for index, life in lives {
+    serial: Text = "{kind}/{market}/{batch}/{index + 1}"
+    reading: Text = if life.has_failed {
+      "FAIL {serial} {life.hours} {kind} 1"
+    } else {
+      "HOURS {serial} {life.hours}"
     }
+
+    expect tell(edit state, "UNIT {serial} {market} {kind}={batch}") == "OK\n"
+    expect tell(edit state, reading) == "OK\n"
   }
 }
 

@@ -1,5 +1,6 @@
 import random
-import ./published { lives }
+import ./published
+import ./samples { Age, lives, lives_of }
 
 test "the observed and expected failures match the textbook's" {
   [treated, placebo] = compare([published.treated(), published.placebo()]) else panic("two batches")
@@ -25,11 +26,8 @@ expect compare([]) == []
 expect compare([published.placebo()]) == [Tally {}]
 expect Tally {}.p_value() is none
 
-type Age = Int where 0 <= it <= 6  // With so few, ties are common.
-
 test "tallies agree with sharing out each hour's failures" (batches: List<List<(Age, Bool)>>) {
-  tallies =
-    compare(batches.map(batch => batch.map(((hours, has_failed)) => Life { hours, has_failed })))
+  tallies = compare(batches.map(batch => lives_of(batch)))
   everyone = batches.flatten()
   for index, batch in batches {
     var observed = 0, expected = 0.0, total = 0
@@ -54,8 +52,7 @@ test "a tally against a baseline is exactly the one that comparing the two gives
   ours: List<(Age, Bool)>,
   theirs: List<(Age, Bool)>,
 ) {
-  own = ours.map(((hours, has_failed)) => Life { hours, has_failed })
-  others = theirs.map(((hours, has_failed)) => Life { hours, has_failed })
+  (own, others) = (lives_of(ours), lives_of(theirs))
   expect tally_against(own, Pool(others)) == compare([own, others])[0]
 }
 

@@ -729,35 +729,6 @@ fn expect_refusals_to_change_nothing() {
   expect ask("APPROVED") == ["valve G ann", "valve N ann"]
 }
 
-// Of 100 seals in units that have run for 1,000 hours, `failed` broke down, `gap` hours apart.
-fn report_seals(batch: Str, failed: Int, gap: Int) {
-  var reports = ""
-  for n in 1..=100 {
-    reports.add("UNIT {batch}{n} DE seal={batch}\nHOURS {batch}{n} 1000\n")
-    if n <= failed { reports.add("FAIL {batch}{n} {n * gap} seal 1\n") }
-  }
-
-  expect send("gateway again", reports) == "OK\n".repeat(200 + failed)
-}
-
-fn screen_the_seals() {
-  report_seals("GOOD", failed: 2, gap: 400)
-  report_seals("POOR", failed: 15, gap: 60)
-  report_seals("AWFUL", failed: 80, gap: 10)
-  expect ask("SCREEN seal DE").map(row => row.ends_with(" untested 0")) == [true, true, true]
-
-  expect reply_to("APPROVE seal GOOD") == "OK\n"
-  expect ask("SCREEN seal DE") == [
-    "DE AWFUL 100 80 80 29.72 79.65 <0.000001 strong 100",  // Without bands, it's 79.66.
-    "DE POOR 100 15 15 8.20 8.05 0.000732 moderate 100",
-    "DE GOOD 100 2 0 0.00 - - untested 0",
-  ]
-  expect ask("RANK seal DE")[1] == "DE POOR 100 15 15 36.30 0.31 1.000000 none"
-
-  expect reply_to("APPROVE seal POOR\nAPPROVE seal AWFUL") == "OK\nOK\n"
-  expect ask("SCREEN seal DE") == ask("RANK seal DE").map(row => "{row} 200")
-}
-
 test "batches are approved and unapproved across crashes, and others are screened against them" {
   with_server(() => {
     expect send("gateway", valve_fleet) == "OK\n".repeat(22)
@@ -767,7 +738,6 @@ test "batches are approved and unapproved across crashes, and others are screene
     unapprove_a_valve_batch()
     sign_in("gateway again", gateway_token)
     expect_refusals_to_change_nothing()
-    screen_the_seals()
   })
 }
 

@@ -1,12 +1,7 @@
 // The two arms of the leukemia trial of Freireich et al. (1963), in weeks. Most textbooks of
 // survival analysis work through it, so the right answers are known from outside this project.
 import ./parts { Life }
-import ./values { Hours }
-
-pub fn lives(failed: [Hours], quiet: [Hours]) -> List<Life> {
-  failed.map(hours => Life { hours, has_failed: true })
-    + quiet.map(hours => Life { hours, has_failed: false })
-}
+import ./samples { lives }
 
 pub fn treated() -> List<Life> {
   lives([6, 6, 6, 7, 10, 13, 16, 22, 23], [6, 9, 10, 11, 17, 19, 20, 25, 32, 32, 34, 35])

@@ -3,7 +3,8 @@ import system { FakeDisk }
 import tasks
 import server/saved_state
 import ./fleets { Fleet }
-import ./helpers { ask, decide, reply_to, state_after, tell }
+import ./helpers { ask, decide, reply_to, ship, state_after, tell }
+import ./samples { spread }
 
 test "a curve counts each part for the hours that it was observed" {
   state = state_after([
@@ -67,7 +68,7 @@ test "MARKETS leaves out a market where no unit counts, though its batches can b
     "HOURS T8 0",
   ])
   for (market, batch) in [("DE", "A"), ("DE", "B"), ("DE", "G"), ("FR", "A"), ("FR", "B")] {
-    helpers.report_fleet(edit state, "lid {market} {batch}", 1, hours: 10, failed: 0)
+    ship(edit state, "lid {market} {batch}", spread(1, hours: 10, failed: 0))
   }
 
   expect decide(edit state, "EXCLUDE T7") == "OK\n"

@@ -1,29 +1,9 @@
 import random
 import ./fleets { Fleet, ModelPart }
-import ./helpers { ask, decide, reply_to, report_fleet, tell }
+import ./helpers { ask, decide, reply_to, ship, tell }
 import ./parts { Life }
-import ./published { lives }
+import ./samples { Age, draw_pumps, lives, pumps, spread }
 import ./values { Hours }
-
-// Adds a unit for each life, with a pump from this batch.
-fn ship(edit state: State, market: Str, batch: Str, pumps: [Life]) {
-  for index, life in pumps {
-    serial: Text = "{market}/{batch}/{index}"
-    report: Text = if life.has_failed {
-      "FAIL {serial} {life.hours} pump 1"
-    } else {
-      "HOURS {serial} {life.hours}"
-    }
-
-    expect tell(edit state, "UNIT {serial} {market} pump={batch}") == "OK\n"
-    expect tell(edit state, report) == "OK\n"
-  }
-}
-
-// Of `size` pumps that ran for 100 hours, `failed` broke down at the end.
-fn pumps(failed: Size, size: Size) -> List<Life> {
-  lives(List.filled(failed, 100), List.filled(size - failed, 100))
-}
 
 // Each row's market, batch and evidence.
 fn verdicts(state: State, query: Str) -> List<Text> {
@@ -35,9 +15,9 @@ fn verdicts(state: State, query: Str) -> List<Text> {
 
 test "the batch that fails sooner comes first, with the numbers behind that" {
   var state = State()
-  ship(edit state, "DE", "good", pumps(1, 50))
-  ship(edit state, "DE", "new", lives(failed: [], quiet: [99]))
-  ship(edit state, "DE", "poor", pumps(9, 50))
+  ship(edit state, "pump DE good", pumps(1, 50))
+  ship(edit state, "pump DE new", lives(failed: [], quiet: [99]))
+  ship(edit state, "pump DE poor", pumps(9, 50))
 
   // 11 of the 1,024 ways to toss ten coins have nine heads or more.
   expect reply_to(state, "RANK pump DE") == """
@@ -52,8 +32,8 @@ test "the batch that fails sooner comes first, with the numbers behind that" {
 
 test "a young batch is caught, though fewer of it have failed than of an old one" {
   var state = State()
-  ship(edit state, "DE", "old", lives(List.filled(60, 4_000), List.filled(40, 5_000)))
-  ship(edit state, "DE", "young", pumps(25, 100))
+  ship(edit state, "pump DE old", lives(List.filled(60, 4_000), List.filled(40, 5_000)))
+  ship(edit state, "pump DE young", pumps(25, 100))
   expect ask(state, "RANK pump DE")
     == ["DE young 100 25 25 12.50 inf <0.000001 strong", "DE old 100 60 0 12.50 0.00 1.000000 none"]
 }
@@ -61,10 +41,10 @@ test "a young batch is caught, though fewer of it have failed than of an old one
 // Hard water breaks a fifth of all pumps, and soft water a fiftieth.
 fn state_with_two_markets() -> State {
   var state = State()
-  ship(edit state, "hard", "A", pumps(100, 500))
-  ship(edit state, "hard", "B", pumps(10, 50))
-  ship(edit state, "soft", "A", pumps(1, 50))
-  ship(edit state, "soft", "B", pumps(10, 500))
+  ship(edit state, "pump hard A", pumps(100, 500))
+  ship(edit state, "pump hard B", pumps(10, 50))
+  ship(edit state, "pump soft A", pumps(1, 50))
+  ship(edit state, "pump soft B", pumps(10, 500))
   state
 }
 
@@ -82,8 +62,8 @@ test "nor is it blamed when its markets are added up" {
 test "evidence that's too thin in each market adds up across them" {
   var state = State()
   for market in ["DE", "FR", "IT", "PL"] {
-    ship(edit state, market, "good", pumps(0, 50))
-    ship(edit state, market, "poor", pumps(4, 50))
+    ship(edit state, "pump {market} good", pumps(0, 50))
+    ship(edit state, "pump {market} poor", pumps(4, 50))
     expect verdicts(state, "RANK pump {market}") == ["{market} poor none", "{market} good none"]
   }
 
@@ -93,8 +73,8 @@ test "evidence that's too thin in each market adds up across them" {
 
 test "one healthy machine with many hours doesn't hide a bad young batch" {
   var state = State()
-  report_fleet(edit state, "pump DE NEW", 10_000, hours: 200, failed: 300)
-  report_fleet(edit state, "pump DE OLD", 1_000, hours: 3_000, failed: 150)
+  ship(edit state, "pump DE NEW", spread(10_000, hours: 200, failed: 300))
+  ship(edit state, "pump DE OLD", spread(1_000, hours: 3_000, failed: 150))
   young_row = "DE NEW 10000 300 300 281.54 3.03 0.000034 strong"
   expect ask(state, "RANK pump DE")[0] == young_row
 
@@ -112,10 +92,10 @@ test "one healthy machine with many hours doesn't hide a bad young batch" {
 
 test "markets that agree add up to stronger evidence, however unevenly a batch was spread" {
   var state = State()
-  report_fleet(edit state, "belt DE NEW", 9_500, hours: 1_000, failed: 570)
-  report_fleet(edit state, "belt DE OLD", 500, hours: 1_000, failed: 15)
-  report_fleet(edit state, "belt FR NEW", 500, hours: 1_000, failed: 30)
-  report_fleet(edit state, "belt FR OLD", 9_500, hours: 1_000, failed: 285)
+  ship(edit state, "belt DE NEW", spread(9_500, hours: 1_000, failed: 570))
+  ship(edit state, "belt DE OLD", spread(500, hours: 1_000, failed: 15))
+  ship(edit state, "belt FR NEW", spread(500, hours: 1_000, failed: 30))
+  ship(edit state, "belt FR OLD", spread(9_500, hours: 1_000, failed: 285))
   rows = ask(state, "RANK belt")
   expect rows.size == 6
   expect rows[0] == "* NEW 10000 600 600 570.82 2.03 0.000004 strong"
@@ -128,10 +108,10 @@ test "markets that agree add up to stronger evidence, however unevenly a batch w
 
 test "in a sum of markets, each failure keeps the chance that it had in its own" {
   var state = State()
-  report_fleet(edit state, "fan DE NEW", 1, hours: 100, failed: 1)
-  report_fleet(edit state, "fan DE OLD", 9, hours: 100, failed: 0)
-  report_fleet(edit state, "fan FR NEW", 9, hours: 100, failed: 1)
-  report_fleet(edit state, "fan FR OLD", 1, hours: 100, failed: 0)
+  ship(edit state, "fan DE NEW", spread(1, hours: 100, failed: 1))
+  ship(edit state, "fan DE OLD", spread(9, hours: 100, failed: 0))
+  ship(edit state, "fan FR NEW", spread(9, hours: 100, failed: 1))
+  ship(edit state, "fan FR OLD", spread(1, hours: 100, failed: 0))
   expect ask(state, "RANK fan") == [
     "* NEW 10 2 2 1.00 inf 0.090000 none",
     "DE NEW 1 1 1 0.10 inf 0.100000 none",
@@ -145,10 +125,10 @@ test "in a sum of markets, each failure keeps the chance that it had in its own"
 test "machines in a warehouse neither get a good batch accused nor hide a bad one" {
   var state = State()
   for names in ["valve DE OLD", "valve DE NEW", "door DE OLD"] {
-    report_fleet(edit state, names, 2_000, hours: 0, failed: 20)
+    ship(edit state, names, spread(2_000, hours: 0, failed: 20))
   }
 
-  report_fleet(edit state, "door DE NEW", 2_000, hours: 0, failed: 200)
+  ship(edit state, "door DE NEW", spread(2_000, hours: 0, failed: 200))
   for i in 0..each(0, 18_000) {
     expect tell(edit state, "UNIT W{i} DE valve=NEW door=NEW") == "OK\n"
   }
@@ -163,7 +143,7 @@ test "machines in a warehouse neither get a good batch accused nor hide a bad on
 test "a good young batch is accused while its hours lag behind its failures, by however little" {
   var state = State()
   for (batch, hours) in [("OLD", 3_000), ("NEW", 10)] {
-    report_fleet(edit state, "seal DE {batch}", 10_000, hours, failed: 0)
+    ship(edit state, "seal DE {batch}", spread(10_000, hours, failed: 0))
     for i in 11..=19 {
       expect tell(edit state, "FAIL seal/DE/{batch}/{i} {i} seal 1") == "OK\n"
     }
@@ -181,8 +161,8 @@ test "a good young batch is accused while its hours lag behind its failures, by 
 
 test "batches that share no market are never compared" {
   var state = State()
-  ship(edit state, "DE", "A", pumps(40, 50))
-  ship(edit state, "DE2", "B", pumps(0, 50))
+  ship(edit state, "pump DE A", pumps(40, 50))
+  ship(edit state, "pump DE2 B", pumps(0, 50))
   for line in ["UNIT W1 DE motor=B", "HOURS W1 0"] { expect tell(edit state, line) == "OK\n" }
   expect verdicts(state, "RANK pump") == ["DE A untested", "DE2 B untested"]
   expect reply_to(state, "COMPARE pump DE A B") == Rejection.no_data.reply()
@@ -190,9 +170,9 @@ test "batches that share no market are never compared" {
 
 test "comparing two batches shows a poor one that a worse one hides" {
   var state = State()
-  ship(edit state, "DE", "awful", pumps(90, 100))
-  ship(edit state, "DE", "poor", pumps(20, 100))
-  ship(edit state, "DE", "good", pumps(0, 100))
+  ship(edit state, "pump DE awful", pumps(90, 100))
+  ship(edit state, "pump DE poor", pumps(20, 100))
+  ship(edit state, "pump DE good", pumps(0, 100))
   expect verdicts(state, "RANK pump DE") == ["DE awful strong", "DE poor none", "DE good none"]
   expect verdicts(state, "COMPARE pump DE good poor") == ["DE poor strong", "DE good none"]
   expect reply_to(state, "COMPARE pump DE good good") == Rejection.same.reply()
@@ -200,9 +180,9 @@ test "comparing two batches shows a poor one that a worse one hides" {
 
 test "screening shows a poor batch that a worse one hides, and an approved one that has gone bad" {
   var state = State()
-  ship(edit state, "DE", "awful", pumps(90, 100))
-  ship(edit state, "DE", "poor", pumps(20, 100))
-  ship(edit state, "DE", "good", pumps(0, 100))
+  ship(edit state, "pump DE awful", pumps(90, 100))
+  ship(edit state, "pump DE poor", pumps(20, 100))
+  ship(edit state, "pump DE good", pumps(0, 100))
   expect decide(edit state, "APPROVE pump good") == "OK\n"
   poor_row = "DE poor 100 20 20 10.00 inf <0.000001 strong 100"
   expect ask(state, "SCREEN pump DE")[1..] == [poor_row, "DE good 100 0 0 0.00 - - untested 0"]
@@ -211,11 +191,47 @@ test "screening shows a poor batch that a worse one hides, and an approved one t
   expect ask(state, "SCREEN pump DE")[1] == poor_row
 }
 
+// Of 100 seals in each batch that ran for 1,000 hours, `failed` broke down, `gap` hours apart.
+fn state_with_seals() -> State {
+  var state = State()
+  for (batch, failed, gap) in [("GOOD", 2, 400), ("POOR", 15, 60), ("AWFUL", 80, 10)] {
+    seals = lives(List.filled_by(failed, i => (i + 1) * gap), List.filled(100 - failed, 1_000))
+    ship(edit state, "seal DE {batch}", seals)
+  }
+
+  state
+}
+
+test "with nothing approved, every batch is untested" {
+  rows = ask(state_with_seals(), "SCREEN seal DE")
+  expect rows.size == 3 and rows.all(row => row.ends_with(" untested 0"))
+}
+
+test "a poor batch that ranks as good is caught against an approved one, over its whole life" {
+  var state = state_with_seals()
+  expect decide(edit state, "APPROVE seal GOOD") == "OK\n"
+  expect ask(state, "RANK seal DE")[1] == "DE POOR 100 15 15 36.30 0.31 1.000000 none"
+  expect ask(state, "SCREEN seal DE") == [
+    "DE AWFUL 100 80 80 29.72 79.65 <0.000001 strong 100",  // Without bands, it's 79.66.
+    "DE POOR 100 15 15 8.20 8.05 0.000732 moderate 100",
+    "DE GOOD 100 2 0 0.00 - - untested 0",
+  ]
+}
+
+test "with every batch approved, SCREEN has the rows of RANK" {
+  var state = state_with_seals()
+  for batch in ["GOOD", "POOR", "AWFUL"] {
+    expect decide(edit state, "APPROVE seal {batch}") == "OK\n"
+  }
+
+  expect ask(state, "SCREEN seal DE") == ask(state, "RANK seal DE").map(row => "{row} 200")
+}
+
 test "rows that tie are in order of market and then batch" {
   var state = State()
   for market in ["FR", "DE"] {
     for batch in ["B", "A"] {
-      ship(edit state, market, batch, lives(failed: [10], quiet: []))
+      ship(edit state, "pump {market} {batch}", lives(failed: [10], quiet: []))
     }
   }
 
@@ -232,7 +248,7 @@ test "rows that tie are in order of market and then batch" {
 test "an approved batch is no baseline, and has no row, until one of its units has a reading" {
   var state = State()
   for batch in ["A", "B"] {
-    ship(edit state, "DE", batch, lives(failed: [10], quiet: []))
+    ship(edit state, "pump DE {batch}", lives(failed: [10], quiet: []))
   }
 
   expect tell(edit state, "UNIT T5 DE pump=G") == "OK\n"
@@ -250,22 +266,21 @@ test "an approved batch is no baseline, and has no row, until one of its units h
 
 test "rows that tie are in order of batch, whichever are approved" {
   var state = State()
-  for batch in ["A", "B", "C"] { ship(edit state, "DE", batch, pumps(0, 1)) }
+  for batch in ["A", "B", "C"] { ship(edit state, "pump DE {batch}", pumps(0, 1)) }
   expect decide(edit state, "APPROVE pump {each("A", "B", "C")}") == "OK\n"
   expect ask(state, "SCREEN pump").map(row => "{row[..4]}") == ["DE A", "DE B", "DE C"]
 }
 
 test "a batch that fails young is caught by upto, though its later life is good" {
   var state = State()
-  ship(edit state, "DE", "early", lives(List.filled(66, 100), List.filled(1_934, 5_000)))
+  ship(edit state, "pump DE early", lives(List.filled(66, 100), List.filled(1_934, 5_000)))
   failures: List<Hours> = List.filled(32, 100) + List.filled(400, 4_000)
-  ship(edit state, "DE", "usual", lives(failures, List.filled(3_568, 5_000)))
+  ship(edit state, "pump DE usual", lives(failures, List.filled(3_568, 5_000)))
   expect verdicts(state, "RANK pump DE") == ["DE usual strong", "DE early none"]
   expect verdicts(state, "RANK pump DE upto=100") == ["DE early strong", "DE usual none"]
   expect verdicts(state, "RANK pump DE upto=99") == ["DE early untested", "DE usual untested"]
 }
 
-type Age = Int where 0 <= it <= 6  // With so few, ties are common.
 type Batch = a | b | c
 
 // Each pump has a batch and a life, and then another fate that it could have had past `upto`.
@@ -276,8 +291,8 @@ test "what becomes of a part past upto changes no answer" (
   var state = State(), other = State()
   for batch in Batch.all {
     own = drawn.filter(pump => pump.0 == batch)
-    ship(edit state, "DE", batch.name, own.map(pump => Life { hours: pump.1, has_failed: pump.2 }))
-    ship(edit other, "DE", batch.name, own.map(((_, hours, has_failed, more, fails_later)) => {
+    ship(edit state, "pump DE {batch}", own.map(pump => Life { hours: pump.1, has_failed: pump.2 }))
+    ship(edit other, "pump DE {batch}", own.map(((_, hours, has_failed, more, fails_later)) => {
       if hours < upto or (hours == upto and has_failed) { return Life { hours, has_failed } }
       Life { hours: upto + more, has_failed: more > 0 and fails_later }
     }))
@@ -308,16 +323,16 @@ test "a batch's screening is its comparison with the approved parts alone, made 
     shipped = lives([3], []) + drawn
       .filter(pump => pump.0 == batch)
       .map(pump => Life { hours: pump.1, has_failed: pump.2 })
-    ship(edit state, "DE", batch.name, shipped)
+    ship(edit state, "pump DE {batch}", shipped)
     if approved.has(batch) { expect decide(edit state, "APPROVE pump {batch}") == "OK\n" }
     if batch == own {
-      ship(edit merged, "DE", batch.name, shipped)
+      ship(edit merged, "pump DE {batch}", shipped)
     } else if approved.has(batch) {
       baseline.append(shipped)
     }
   }
 
-  ship(edit merged, "DE", "baseline", baseline)
+  ship(edit merged, "pump DE baseline", baseline)
   query: Text = if baseline.is_empty() { "RANK pump DE" } else { "COMPARE pump DE {own} baseline" }
   expect figures_of(own, state, "SCREEN pump DE") is some(figures)
     and figures_of(own, merged, query) == figures
@@ -325,10 +340,10 @@ test "a batch's screening is its comparison with the approved parts alone, made 
 
 test "batches that can't be tested don't weaken the evidence against one that can" {
   var state = State()
-  ship(edit state, "DE", "good", pumps(1, 50))
-  ship(edit state, "DE", "poor", pumps(9, 50))
+  ship(edit state, "pump DE good", pumps(1, 50))
+  ship(edit state, "pump DE poor", pumps(9, 50))
   for i in 0..5 {
-    ship(edit state, "DE", "new{i}", lives(failed: [], quiet: [99]))
+    ship(edit state, "pump DE new{i}", lives(failed: [], quiet: [99]))
   }
 
   // A p-value of 0.0107 is weak evidence in two tests, and would be none in seven.
@@ -353,15 +368,6 @@ expect [0.0009, 0.001, 0.0099, 0.01, 0.049, 0.05].map(p => weigh(p, 1))
   == [:strong, :moderate, :moderate, :weak, :weak, :absent]
 
 expect weigh(0.0009, 100) == :absent
-
-// Pumps with this mean life, each of which goes quiet at some time in its first `span` hours.
-fn draw_pumps(edit rng: random.Rng, size: Size, span: Hours, mean_life: F64) -> List<Life> {
-  List.filled_by(size, _ => {
-    quiet_at = rng.below(span + 1)
-    fails_at = (-mean_life * (1.0 - rng.float()).ln()).floor().to_int() else panic("it's finite")
-    Life { hours: min(quiet_at, fails_at), has_failed: fails_at <= quiet_at }
-  })
-}
 
 // The evidence against five batches of very different sizes and ages. The first one's pumps fail
 // `factor` times as fast as the others'.
@@ -615,7 +621,7 @@ test "the figures are the model's, however a batch's share differs between ages 
       (size, span) = (draw_scale(edit rng, 1_000), draw_scale(edit rng, 100))
       shipped = draw_pumps(edit rng, size, span, F64(draw_scale(edit rng, 1_000)))
         + lives(failed: [], quiet: List.filled(rng.below(2), 100))
-      ship(edit state, market, batch, shipped)
+      ship(edit state, "pump {market} {batch}", shipped)
       parts.append(shipped.map(life => ModelPart {
         machine: 0,
         market,
