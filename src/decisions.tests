@@ -1,5 +1,5 @@
 import random
-import ./fleets
+import ./fleets { expect_same_figures }
 import ./helpers { ask, decide, reply_to, state_after, tell }
 
 test "a unit that's excluded still takes reports, and they count once it's included" {
@@ -36,34 +36,6 @@ test "a decision on an unknown serial is refused, and isn't remembered" {
   expect ask(state, "MARKETS") == ["pump DE 1"]
 }
 
-// Every query about a drawn fleet's figures, except SCREEN.
-fn figure_queries() -> List<Text> {
-  var queries: List<Text> = ["MARKETS"]
-  for kind in fleets.kinds {
-    queries.push("RANK {kind}")
-    for market in fleets.markets {
-      queries.push("RANK {kind} {market}")
-      for batch in fleets.batches {
-        queries.push("CURVE {kind} {market} {batch}")
-        for other in fleets.batches { queries.push("COMPARE {kind} {market} {batch} {other}") }
-      }
-    }
-  }
-
-  queries
-}
-
-// `other` may begin with nothing approved, which may make a difference to SCREEN alone.
-fn expect_same_figures(state: State, take other: State) {
-  for query in figure_queries() { expect reply_to(state, query) == reply_to(other, query) }
-
-  // It refuses a batch that only excluded units have had, and that's in no baseline.
-  for each in state.approved() { _ = decide(edit other, "APPROVE {each.kind} {each.batch}") }
-  for kind in fleets.kinds {
-    expect reply_to(state, "SCREEN {kind}") == reply_to(other, "SCREEN {kind}")
-  }
-}
-
 test "excluded units are as if never reported, and included ones as if never excluded" (seed: u64) {
   var rng = random.new(seed)
   var fleet = fleets.draw(edit rng)
@@ -81,31 +53,6 @@ test "excluded units are as if never reported, and included ones as if never exc
   for serial in serials { expect decide(edit state, "INCLUDE {serial}") == "OK\n" }
   expect_same_figures(state, fleet.delivered_in_order())
   expect ask(state, "EXCLUDED") == []
-}
-
-test "units with no accepted reading change no figure, whatever else is done to them" (seed: u64) {
-  var rng = random.new(seed)
-  var fleet = fleets.draw(edit rng)
-  without = fleet.delivered_in_any_order(edit rng)
-
-  var state = copy without
-  for i in 0..30 {
-    [market, kind, batch] = [fleets.markets, fleets.kinds, fleets.batches].map(
-      names => names[rng.below(names.size)]
-    ) else panic("there are three")
-    unit: Text = "UNIT stock{i} {market} {kind}={batch}"
-    expect tell(edit state, unit) == "OK\n"
-    for _ in 0..rng.below(4) {
-      match rng.below(4) {
-        0 => expect tell(edit state, unit) == "OK\n"
-        1 => expect tell(edit state, "FAIL stock{i} 5 {kind} 2") == Rejection.no_part.reply()
-        2 => expect decide(edit state, "EXCLUDE stock{i}") == "OK\n"
-        else => expect decide(edit state, "INCLUDE stock{i}") == "OK\n"
-      }
-    }
-  }
-
-  expect_same_figures(state, without)
 }
 
 // ## Approvals

@@ -1,7 +1,7 @@
 // A model of the real machines, in which each part has a stopwatch of its own. It shares no code
 // with the server, so it says what the answers should be.
 import random
-import ./helpers { decide, tell }
+import ./helpers { decide, reply_to, tell }
 import ./rejection { Rejection }
 import ./state { State }
 
@@ -206,5 +206,33 @@ fn Fleet.draw_approval(edit self, edit state: State, accepted: Set<Text>, edit r
     @approved.swap_remove((kind, batch))
   } else if is_known and not @approved.has((kind, batch)) {
     @approved[(kind, batch)] = by
+  }
+}
+
+// Every query about a drawn fleet's figures, except SCREEN.
+fn figure_queries() -> List<Text> {
+  var queries: List<Text> = ["MARKETS"]
+  for kind in kinds {
+    queries.push("RANK {kind}")
+    for market in markets {
+      queries.push("RANK {kind} {market}")
+      for batch in batches {
+        queries.push("CURVE {kind} {market} {batch}")
+        for other in batches { queries.push("COMPARE {kind} {market} {batch} {other}") }
+      }
+    }
+  }
+
+  queries
+}
+
+// `other` may begin with nothing approved, which may make a difference to SCREEN alone.
+pub fn expect_same_figures(state: State, take other: State) {
+  for query in figure_queries() { expect reply_to(state, query) == reply_to(other, query) }
+
+  // It refuses a batch that only excluded units have had, and that's in no baseline.
+  for each in state.approved() { _ = decide(edit other, "APPROVE {each.kind} {each.batch}") }
+  for kind in kinds {
+    expect reply_to(state, "SCREEN {kind}") == reply_to(other, "SCREEN {kind}")
   }
 }

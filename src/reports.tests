@@ -1,4 +1,6 @@
-import ./helpers { ask, reply_to, state_after, tell }
+import random
+import ./fleets { expect_same_figures }
+import ./helpers { ask, decide, reply_to, state_after, tell }
 
 const registration = "UNIT W1 DE pump=P1 motor=M1"
 
@@ -61,4 +63,29 @@ test "a rejected report is told why, and doesn't even move the meter" {
   }
 
   expect ask(state, "SHOW W1") == ["DE motor 1 M1 300 running", "DE pump 1 P1 300 failed"]
+}
+
+test "units with no accepted reading change no figure, whatever else is done to them" (seed: u64) {
+  var rng = random.new(seed)
+  var fleet = fleets.draw(edit rng)
+  without = fleet.delivered_in_any_order(edit rng)
+
+  var state = copy without
+  for i in 0..30 {
+    [market, kind, batch] = [fleets.markets, fleets.kinds, fleets.batches].map(
+      names => names[rng.below(names.size)]
+    ) else panic("there are three")
+    unit: Text = "UNIT stock{i} {market} {kind}={batch}"
+    expect tell(edit state, unit) == "OK\n"
+    for _ in 0..rng.below(4) {
+      match rng.below(4) {
+        0 => expect tell(edit state, unit) == "OK\n"
+        1 => expect tell(edit state, "FAIL stock{i} 5 {kind} 2") == Rejection.no_part.reply()
+        2 => expect decide(edit state, "EXCLUDE stock{i}") == "OK\n"
+        else => expect decide(edit state, "INCLUDE stock{i}") == "OK\n"
+      }
+    }
+  }
+
+  expect_same_figures(state, without)
 }
