@@ -350,32 +350,53 @@ test "an engineer can exclude a unit and include it, and both survive a power fa
   })
 }
 
-test "a gateway can't exclude or include, and its refusal is the same for any unit" {
+test "a gateway can't make a decision, even behind a report, and its refusal is always the same" {
   with_server(() => {
-    expect send("gateway", "UNIT W1 DE pump=P1\nUNIT W2 FR pump=P1\nHOURS W2 0\n") == "OK\nOK\nOK\n"
-    expect reply_to("EXCLUDE W1") == "OK\n"
+    expect send("gateway", "UNIT W1 DE pump=P1\nUNIT W2 FR pump=P2\nHOURS W2 0\n") == "OK\nOK\nOK\n"
+    expect reply_to("EXCLUDE W1\nAPPROVE pump P1") == "OK\nOK\n"
 
     // It comes behind a report, where the server looks for more to save.
-    line: Text = "{each("EXCLUDE", "INCLUDE")} {each("W1", "W2", "W3")}"
-    expect send("gateway", "HOURS W1 5\n{line}\n") == "OK\n{Rejection.denied.reply()}"
+    command = each("EXCLUDE W", "INCLUDE W", "APPROVE pump P", "UNAPPROVE pump P")
+    expect send("gateway", "HOURS W1 5\n{command}{each(1, 2, 3)}\n")
+      == "OK\n{Rejection.denied.reply()}"
     expect ask("MARKETS") == ["pump FR 1"]
+    expect ask("EXCLUDED") == ["W1 DE ann"] and ask("APPROVED") == ["pump P1 ann"]
   })
+}
+
+// The two things that an engineer can set and clear, for the unit that `report_w1` reports.
+table Mark  | set: Str          | clear: Str          | listing: Str {
+  exclusion | "EXCLUDE W1"      | "INCLUDE W1"        | "EXCLUDED"
+  approval  | "APPROVE pump P1" | "UNAPPROVE pump P1" | "APPROVED"
+}
+
+fn report_w1() {
+  expect send("gateway", "UNIT W1 DE pump=P1\nFAIL W1 30 pump 1\n") == "OK\nOK\n"
+}
+
+// This also expects the figures to agree with the list, and the unit's reports to be as they were.
+fn Mark.is_set(self) -> Bool {
+  listed = ask(@listing)
+  expect listed.size <= 1
+  expect ask("MARKETS") == if self is :exclusion and listed.size == 1 { [] } else { ["pump DE 1"] }
+  expect ask("SHOW W1") == ["DE pump 1 P1 30 failed"]
+  listed.size == 1
 }
 
 test "a decision that can't be saved isn't acknowledged, and can be sent again" {
   with_server(() => {
-    expect send("gateway", "UNIT W1 DE pump=P1\nHOURS W1 0\n") == "OK\nOK\n"
-    for line in ["EXCLUDE W1", "INCLUDE W1"] {
-      markets = ask("MARKETS")
+    report_w1()
+    mark = each(Mark.all)
+    for (line, is_setting) in [(mark.set, true), (mark.clear, false)] {
       sign_in(line, engineer_token)
       set_disk_fault(:full)
       reply = write_bytes(line, "{line}\n", 10s)
       expect reply.bytes() == Rejection.down.reply().bytes and reply.is_closed()
-      expect ask("MARKETS") == markets
+      expect mark.is_set() != is_setting
 
       set_disk_fault(:ok)
       expect reply_to(line) == "OK\n"
-      expect ask("MARKETS") != markets
+      expect mark.is_set() == is_setting
     }
   })
 }
@@ -383,21 +404,19 @@ test "a decision that can't be saved isn't acknowledged, and can be sent again" 
 // The second one changes nothing, but its OK still has to wait for the first one's write.
 test "whatever fails, a decision that two engineers send at once is kept if either is told OK" {
   with_server(() => {
-    expect send("gateway", "UNIT W1 DE pump=P1\nFAIL W1 30 pump 1\n") == "OK\nOK\n"
-    is_excluding = each(true, false)
-    if not is_excluding { expect reply_to("EXCLUDE W1") == "OK\n" }
-    line = if is_excluding { "EXCLUDE W1\n" } else { "INCLUDE W1\n" }
+    report_w1()
+    (mark, is_setting) = (each(Mark.all), each(true, false))
+    if not is_setting { expect reply_to(mark.set) == "OK\n" }
+    line = if is_setting { mark.set } else { mark.clear }
 
     sign_in("ann", engineer_token)
     sign_in("bob", bob_token)
-    replies = simulate(() => tasks.map(["ann", "bob"], name => send(name, line)))
+    replies = simulate(() => tasks.map(["ann", "bob"], name => send(name, "{line}\n")))
     power_loss()
     start([])
 
-    is_listed = ask("EXCLUDED") != []
-    if replies.has("OK\n") { expect is_listed == is_excluding }
-    expect ask("MARKETS") == if is_listed { [] } else { ["pump DE 1"] }
-    expect ask("SHOW W1") == ["DE pump 1 P1 30 failed"]
+    is_set = mark.is_set()
+    if replies.has("OK\n") { expect is_set == is_setting }
   })
 }
 
@@ -542,53 +561,6 @@ test "data that was saved before there were exclusions opens with none" {
 }
 
 // ## Screening against approved batches
-
-test "a gateway can't approve or unapprove, even behind a report" {
-  with_server(() => {
-    expect send("gateway", "UNIT W1 DE pump=P1\nUNIT W2 DE pump=P2\n") == "OK\nOK\n"
-    expect reply_to("APPROVE pump P1") == "OK\n"
-    line: Text = "{each("APPROVE", "UNAPPROVE")} pump {each("P1", "P2", "P3")}"
-    expect send("gateway", "HOURS W1 5\n{line}\n") == "OK\n{Rejection.denied.reply()}"
-    expect ask("APPROVED") == ["pump P1 ann"]
-  })
-}
-
-test "a change of approval that can't be saved isn't acknowledged, and can be sent again" {
-  with_server(() => {
-    expect send("gateway", "UNIT W1 DE pump=P1\n") == "OK\n"
-    for line in ["APPROVE pump P1", "UNAPPROVE pump P1"] {
-      listed = ask("APPROVED")
-      sign_in(line, engineer_token)
-      set_disk_fault(:full)
-      reply = write_bytes(line, "{line}\n", 10s)
-      expect reply.bytes() == Rejection.down.reply().bytes and reply.is_closed()
-      expect ask("APPROVED") == listed
-
-      set_disk_fault(:ok)
-      expect reply_to(line) == "OK\n"
-      expect ask("APPROVED") != listed
-    }
-  })
-}
-
-// The second one changes nothing, but its OK still has to wait for the first one's write.
-test "whatever fails, a change of approval that two send at once is kept if either is told OK" {
-  with_server(() => {
-    expect send("gateway", "UNIT W1 DE pump=P1\n") == "OK\n"
-    is_approving = each(true, false)
-    if not is_approving { expect reply_to("APPROVE pump P1") == "OK\n" }
-    line = if is_approving { "APPROVE pump P1\n" } else { "UNAPPROVE pump P1\n" }
-
-    sign_in("ann", engineer_token)
-    sign_in("bob", bob_token)
-    replies = simulate(() => tasks.map(["ann", "bob"], name => send(name, line)))
-    power_loss()
-    start([])
-    if replies.has("OK\n") {
-      expect ask("APPROVED").size == if is_approving { 1 } else { 0 }
-    }
-  })
-}
 
 test "when engineers approve a batch while its unit is reported and excluded, all of it counts" {
   with_server(() => {
