@@ -18,9 +18,18 @@ pub fn decide(edit state: State, line: Str, by: Str = "ann") -> Text {
   decisions.answer(edit state, decision, by)
 }
 
+// Each line is a report or a decision, and has to get OK.
+pub fn accept(edit state: State, lines: [Str], by: Str = "ann") {
+  for line in lines {
+    is_report = protocol.parse(line) is :report(_)
+    reply = if is_report { tell(edit state, line) } else { decide(edit state, line, by) }
+    expect (line, reply) == (line, "OK\n")
+  }
+}
+
 pub fn state_after(lines: [Str]) -> State {
   var state = State()
-  for line in lines { expect tell(edit state, line) == "OK\n" }
+  accept(edit state, lines)
   state
 }
 

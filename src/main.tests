@@ -6,6 +6,8 @@ import server/scenarios {
 }
 import ./helpers
 import ./rejection { Rejection }
+import ./samples { belt_fleet, mistyped_fleet, valve_fleet }
+import ./state { State }
 
 with scenarios
 
@@ -458,92 +460,103 @@ fn restart_with_engineer(name: Str) {
   start([])
 }
 
-// A1's hours are mistyped.
-const mistyped_fleet = """
-  UNIT A1 DE pump=A motor=M
-  UNIT A2 DE pump=A
-  UNIT A3 DE pump=A
-  UNIT B1 DE pump=B
-  UNIT B2 DE pump=B
-  UNIT F1 FR pump=A
-  HOURS A1 199999
-  HOURS A2 300
-  FAIL A3 100 pump 1
-  HOURS B1 400
-  FAIL B2 200 pump 1
-  HOURS F1 50
+// ## The server against a plain State, whose answers the other modules' tests pin down
 
-  """
-
-const german_rows: List<Text> = [
-  "DE A 2 1 1 0.83 1.41 0.666667 none",
-  "DE B 2 1 1 1.17 0.71 0.833333 none",
+const sample_queries = [
+  "MARKETS",
+  "EXCLUDED",
+  "APPROVED",
+  "SHOW A1",
+  "CURVE pump DE A 100 150 5000",
+  "CURVE pump DE C",
+  "RANK motor",
+  "RANK pump",
+  "RANK pump FR",
+  "COMPARE pump DE A B",
+  "RANK valve",
+  "RANK valve upto=200000",
+  "RANK valve DE upto=100",
+  "COMPARE valve DE P X upto=99",
+  "COMPARE valve DE P X upto=100",
+  "SCREEN valve",
+  "SCREEN valve DE",
+  "SCREEN valve FR",
+  "SCREEN valve DE upto=100",
+  "FITTED belt DE A",
+  "FITTED belt DE B",
+  "FITTED belt FR A",
 ]
 
-fn exclude_the_mistyped_unit() {
-  expect reply_to("EXCLUDED") == "OK 0 serial market by\n"
-  expect ask("CURVE pump DE A 100 5000")
-    == ["100 3 1 0.666667 0.054073 0.945206", "5000 1 1 0.666667 0.054073 0.945206"]
-  expect reply_to("EXCLUDE A1") == "OK\n"
-  expect ask("CURVE pump DE A 100 5000") == ["100 2 1 0.500000 0.005983 0.910410", "5000 0 1 - - -"]
+fn expect_answers_of(state: State) {
+  for query in sample_queries {
+    expect (query, reply_to(query)) == (query, helpers.reply_to(state, query))
+  }
 }
 
-fn expect_figures_without_it() {
-  expect ask("MARKETS") == ["pump DE 2", "pump FR 1"]
-  expect reply_to("RANK motor") == Rejection.no_data.reply()
-  expect ask("COMPARE pump DE A B") == german_rows
-  expect ask("RANK pump") == [
-    german_rows[0],
-    "* A 3 1 1 0.83 1.41 0.666667 none",
-    german_rows[1],
-    "FR A 1 0 0 0.00 - - untested",
-  ]
+// Has the server and `state` both accept these lines, on the connection with this name.
+fn accept_in_both(edit state: State, name: Str, lines: [Str]) {
+  expect send(name, "{lines.join("\n")}\n") == "OK\n".repeat(lines.size)
+  helpers.accept(edit state, lines, by: name)
 }
 
-test "a mistyped unit is set aside, goes on being reported, and is put back" {
+// Signs in "ann" and "bob", and gives the server the sample fleets and some decisions on them.
+// Returns a plain State that has had the same.
+fn load_samples() -> State {
+  sign_in("ann", engineer_token)
+  sign_in("bob", bob_token)
+  var state = State()
+  for fleet in [mistyped_fleet, valve_fleet, belt_fleet] {
+    accept_in_both(edit state, "gateway", fleet.lines())
+  }
+
+  accept_in_both(edit state, "ann", ["EXCLUDE A1", "EXCLUDE V10", "APPROVE valve G"])
+  accept_in_both(edit state, "bob", ["EXCLUDE F1", "APPROVE valve H", "APPROVE valve N"])
+  state
+}
+
+test "an acknowledged change is in every answer, before a crash and after it" {
   with_server(() => {
-    expect send("gateway", mistyped_fleet) == "OK\n".repeat(12)
-    exclude_the_mistyped_unit()
-    expect_figures_without_it()
+    var state = load_samples()
+    (name, lines) = each(
+      ("gateway", "FAIL A1 150 pump 1\nREPLACE A1 150 pump 1 C"),
+      ("gateway", "REPLACE K1 600 belt 1 A\nFAIL K1 550 belt 1\nREPLACE K3 100 belt 1 B"),
+      ("bob", "EXCLUDE A2\nEXCLUDE A1"),
+      ("bob", "INCLUDE V10\nINCLUDE A1\nEXCLUDE A1"),
+      ("ann", "APPROVE valve X\nAPPROVE valve H"),
+      ("ann", "UNAPPROVE valve H\nUNAPPROVE valve H\nUNAPPROVE valve X"),
+    )
+    accept_in_both(edit state, name, lines.lines())
+    expect_answers_of(state)
 
-    // Its reports are treated as ever, and don't bring it back.
-    expect send("gateway", "UNIT A1 DE pump=A motor=M\nHOURS A1 199999\n") == "OK\nOK\n"
-    expect send("gateway", "FAIL A1 150 pump 1\nREPLACE A1 150 pump 1 C\n") == "OK\nOK\n"
-    expect send("gateway", "FAIL A1 160 pump 1\n") == Rejection.conflict.reply()
-    expect ask("SHOW A1")
-      == ["DE motor 1 M 199999 running", "DE pump 1 A 150 failed", "DE pump 2 C 199849 running"]
-    expect_figures_without_it()
-    expect reply_to("CURVE pump DE C") == Rejection.no_data.reply()
-
-    // The first engineer's name stays, across a crash.
-    sign_in("bob", bob_token)
-    expect send("bob", "EXCLUDE F1\nEXCLUDE A1\n") == "OK\nOK\n"
-    kill()
+    if each(false, true) { power_loss() } else { kill() }
     start([])
-    expect ask("EXCLUDED") == ["A1 DE ann", "F1 FR bob"]
-    expect ask("RANK pump") == german_rows
-    expect reply_to("RANK pump FR") == Rejection.no_data.reply()
+    expect_answers_of(state)
+  })
+}
 
-    // What's refused changes nothing.
-    sign_in("gateway again", gateway_token)
-    expect send("gateway again", "INCLUDE A1\nEXCLUDE A2\nEXCLUDE Z9\nEXCLUDED\n")
-      == Rejection.denied.reply().repeat(4)
-    expect reply_to("HOURS A2 500") == Rejection.denied.reply()
-    expect reply_to("EXCLUDE Z9\nINCLUDE Z9") == Rejection.no_unit.reply().repeat(2)
-    expect reply_to("EXCLUDE\nEXCLUDED A1") == Rejection.args.reply().repeat(2)
-    expect reply_to("EXCLUDE A!") == Rejection.bad_name.reply()
-    expect send("gateway again", "UNIT Z9 IT motor=M\nHOURS Z9 0\n") == "OK\nOK\n"
-    expect ask("MARKETS") == ["motor IT 1", "pump DE 2"]
-    expect ask("EXCLUDED") == ["A1 DE ann", "F1 FR bob"]
+test "a request that's refused is told why, and changes no answer" {
+  with_server(() => {
+    state = load_samples()
+    refusals: List<(Text, Rejection, List<Text>)> = [
+      ("gateway", :denied, ["INCLUDE A1", "EXCLUDE A2", "APPROVE valve X", "UNAPPROVE valve G"]),
+      ("gateway", :conflict, ["FAIL A3 160 pump 1"]),
+      ("ann", :denied, ["HOURS A2 500"]),
+      ("ann", :no_unit, ["EXCLUDE Z9", "INCLUDE Z9"]),
+      ("ann", :no_data, ["APPROVE seal GOOD", "APPROVE seal G", "UNAPPROVE valve Z"]),
+      ("ann", :no_data, ["SCREEN seal", "SCREEN valve IT"]),
+      ("ann", :args, ["EXCLUDE", "EXCLUDED A1", "APPROVE valve", "APPROVED valve", "SCREEN"]),
+      ("ann", :bad_name, ["EXCLUDE A!"]),
+      ("ann", :bad_number, ["RANK valve upto=200001", "SCREEN valve DE upto="]),
+      ("ann", :bad_number, ["COMPARE valve DE P X upto=-1"]),
+      ("ann", :same, ["COMPARE valve DE P P upto=100"]),
+    ]
+    for (name, rejection, lines) in refusals {
+      for line in lines {
+        expect (line, send(name, "{line}\n")) == (line, rejection.reply())
+      }
+    }
 
-    // It comes back with all that was reported meanwhile.
-    sign_in("bob again", bob_token)
-    expect send("bob again", "INCLUDE A1\nINCLUDE A1\nINCLUDE A2\n") == "OK\nOK\nOK\n"
-    expect ask("CURVE pump DE A 150") == ["150 2 2 0.333333 0.008962 0.774149"]
-    expect ask("MARKETS") == ["motor DE 1", "motor IT 1", "pump DE 3"]
-    expect ask("EXCLUDED") == ["F1 FR bob"]
-    expect send("bob again", "EXCLUDE A1\n") == "OK\n"
-    expect ask("EXCLUDED") == ["A1 DE bob", "F1 FR bob"]
+    expect_answers_of(state)
   })
 }
 
@@ -553,10 +566,15 @@ const old_data = embed "before_exclusions/"
 
 test "data that was saved before there were exclusions opens with none" {
   with_server_on(old_data, () => {
-    exclude_the_mistyped_unit()
+    var state = helpers.state_after(mistyped_fleet.lines())
+    expect_answers_of(state)
+
+    sign_in("ann", engineer_token)
+    accept_in_both(edit state, "ann", ["EXCLUDE A1"])
+    expect_answers_of(state)
     power_loss()
     start([])
-    expect_figures_without_it()
+    expect_answers_of(state)
   })
 }
 
@@ -581,32 +599,6 @@ test "when engineers approve a batch while its unit is reported and excluded, al
       == ["DE P1 1 0 0 0.00 - - untested 0", "DE P2 1 0 0 0.00 - - untested 1"]
   })
 }
-
-const valve_fleet = """
-  UNIT V1 DE valve=G
-  UNIT V2 DE valve=G
-  UNIT V3 DE valve=H
-  UNIT V4 DE valve=H
-  UNIT V5 DE valve=P
-  UNIT V6 DE valve=P
-  UNIT V7 DE valve=X
-  UNIT V8 DE valve=X
-  UNIT V9 FR valve=P
-  UNIT V10 FR valve=N
-  HOURS V1 1000
-  FAIL V2 900 valve 1
-  REPLACE V2 900 valve 1 P
-  FAIL V2 960 valve 2
-  HOURS V3 1000
-  HOURS V4 50
-  FAIL V5 300 valve 1
-  HOURS V6 600
-  FAIL V7 20 valve 1
-  FAIL V8 100 valve 1
-  FAIL V9 80 valve 1
-  HOURS V10 500
-
-  """
 
 fn expect_valves_in_early_life() {
   expect ask("COMPARE valve DE P X upto=100")
@@ -746,20 +738,6 @@ test "a gateway's FITTED is the same whichever units are excluded" {
     expect send("gateway", "FITTED pump DE C\n") == Rejection.no_data.reply()
   })
 }
-
-const belt_fleet = """
-  UNIT K1 DE belt=A hose=B
-  UNIT K2 DE belt=A
-  UNIT K3 DE belt=A
-  UNIT K4 DE belt=B hose=A
-  UNIT K5 FR belt=A
-  UNIT K10 DE belt=A
-  HOURS K1 500
-  FAIL K2 200 belt 1
-  FAIL K3 100 belt 1
-  REPLACE K3 100 belt 1 B
-
-  """
 
 // An engineer and a gateway both ask, and have to get the same reply.
 fn reply_to_both(query: Str) -> Text {
