@@ -600,120 +600,17 @@ test "when engineers approve a batch while its unit is reported and excluded, al
   })
 }
 
-fn expect_valves_in_early_life() {
-  expect ask("COMPARE valve DE P X upto=100")
-    == ["DE X 2 2 2 0.98 4.22 0.250000 none", "DE P 3 1 1 2.02 0.24 0.966667 none"]
-  expect ask("COMPARE valve DE P X upto=99")
-    == ["DE X 2 1 1 0.65 2.12 0.550000 none", "DE P 3 1 1 1.35 0.47 0.900000 none"]
-  expect ask("RANK valve DE upto=100")
-    is ["DE X 2 2 2 0.53 9.52 0.082011 none", "DE P 3 1 1 1.10 0.87 0.746032 none", _, _]
-  expect ask("RANK valve upto=200000") == ask("RANK valve")
-}
-
-const screened_x = "DE X 2 2 2 0.58 inf 0.083333 none 4"
-const screened_p = "DE P 3 2 2 0.90 inf 0.200000 none 4"
-const screened_g = "DE G 2 1 1 0.67 inf 0.666667 none 2"
-const screened_h = "DE H 2 0 0 0.33 0.00 1.000000 none 2"
-
-fn approve_two_valve_batches() {
-  ranking = reply_to("RANK valve")
-  expect reply_to("APPROVED") == "OK 0 kind batch by\n"
-  sign_in("bob", bob_token)
-  expect send("bob", "APPROVE valve H\n") == "OK\n"
-  expect reply_to("APPROVE valve G\nAPPROVE valve H") == "OK\nOK\n"
-  expect reply_to("RANK valve") == ranking
-
-  expect reply_to("SCREEN valve DE") == """
-    OK 4 market batch parts failed observed expected ratio p evidence baseline
-    {screened_x}
-    {screened_p}
-    {screened_g}
-    {screened_h}
-
-    """
-  expect ask("SCREEN valve FR")
-    == ["FR N 1 0 0 0.00 - - untested 0", "FR P 1 1 0 0.00 - - untested 0"]
-  expect ask("SCREEN valve DE upto=100") == [
-    screened_x,
-    "DE P 3 1 1 0.50 inf 0.500000 none 4",
-    "DE G 2 0 0 0.00 - - untested 2",
-    "DE H 2 0 0 0.00 - - untested 2",
-  ]
-}
-
-fn approve_an_excluded_units_batch() {
-  expect reply_to("EXCLUDE V10\nAPPROVE valve N") == "OK\nOK\n"
-  expect ask("SCREEN valve FR") == ["FR P 1 1 0 0.00 - - untested 0"]
-  kill()
-  start([])
-  expect ask("APPROVED") == ["valve G ann", "valve H bob", "valve N ann"]
-  expect reply_to("INCLUDE V10") == "OK\n"
-  expect ask("SCREEN valve") == [
-    screened_x,
-    "* P 4 3 3 1.40 inf 0.100000 none 5",
-    screened_p,
-    "FR P 1 1 1 0.50 inf 0.500000 none 1",
-    screened_g,
-    screened_h,
-    "FR N 1 0 0 0.00 - - untested 0",
-  ]
-}
-
-fn unapprove_a_valve_batch() {
-  expect reply_to("UNAPPROVE valve H\nUNAPPROVE valve H\nUNAPPROVE valve X") == "OK\nOK\nOK\n"
-  kill()
-  start([])
-  expect ask("SCREEN valve DE") == [
-    "DE X 2 2 2 0.83 inf 0.166667 none 2",
-    "DE P 3 2 2 1.10 inf 0.300000 none 2",
-    screened_h,
-    "DE G 2 1 0 0.00 - - untested 0",
-  ]
-}
-
-fn expect_refusals_to_change_nothing() {
-  for line in [
-    "APPROVE valve X", "APPROVE valve Z", "UNAPPROVE valve G", "APPROVED", "SCREEN valve",
-  ] {
-    expect send("gateway again", "{line}\n") == Rejection.denied.reply()
-  }
-
-  for line in [
-    "APPROVE seal GOOD", "APPROVE seal G", "UNAPPROVE valve Z", "SCREEN seal", "SCREEN valve IT",
-  ] {
-    expect reply_to(line) == Rejection.no_data.reply()
-  }
-
-  for line in ["RANK valve upto=200001", "SCREEN valve DE upto=", "COMPARE valve DE P X upto=-1"] {
-    expect reply_to(line) == Rejection.bad_number.reply()
-  }
-
-  expect reply_to("APPROVE valve\nAPPROVED valve\nSCREEN") == Rejection.args.reply().repeat(3)
-  expect reply_to("COMPARE valve DE P P upto=100") == Rejection.same.reply()
-  expect ask("APPROVED") == ["valve G ann", "valve N ann"]
-}
-
-test "batches are approved and unapproved across crashes, and others are screened against them" {
-  with_server(() => {
-    expect send("gateway", valve_fleet) == "OK\n".repeat(22)
-    expect_valves_in_early_life()
-    approve_two_valve_batches()
-    approve_an_excluded_units_batch()
-    unapprove_a_valve_batch()
-    sign_in("gateway again", gateway_token)
-    expect_refusals_to_change_nothing()
-  })
-}
-
 // What the last version without approvals saved of `valve_fleet` and Bob's EXCLUDE V10, less the
 // zeros at the end of its journal.
 const unapproved_data = embed "before_approvals/"
 
 test "data that was saved before there were approvals opens with its exclusions, and none" {
   with_server_on(unapproved_data, () => {
+    var saved = helpers.state_after(valve_fleet.lines())
+    helpers.accept(edit saved, ["EXCLUDE V10"], by: "bob")
     expect ask("APPROVED") == []
     expect ask("EXCLUDED") == ["V10 FR bob"]
-    expect_valves_in_early_life()
+    expect_answers_of(saved)
 
     expect reply_to("APPROVE valve N") == "OK\n"
     power_loss()

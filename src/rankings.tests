@@ -1,7 +1,7 @@
 import random
-import ./helpers { ask, decide, reply_to, ship, tell }
+import ./helpers { accept, ask, decide, reply_to, ship, state_after, tell }
 import ./parts { Life }
-import ./samples { Age, draw_pumps, lives, pumps, spread }
+import ./samples { Age, draw_pumps, lives, pumps, spread, valve_fleet }
 import ./values { Hours }
 
 // Each row's market, batch and evidence.
@@ -177,55 +177,6 @@ test "comparing two batches shows a poor one that a worse one hides" {
   expect reply_to(state, "COMPARE pump DE good good") == Rejection.same.reply()
 }
 
-test "screening shows a poor batch that a worse one hides, and an approved one that has gone bad" {
-  var state = State()
-  ship(edit state, "pump DE awful", pumps(90, 100))
-  ship(edit state, "pump DE poor", pumps(20, 100))
-  ship(edit state, "pump DE good", pumps(0, 100))
-  expect decide(edit state, "APPROVE pump good") == "OK\n"
-  poor_row = "DE poor 100 20 20 10.00 inf <0.000001 strong 100"
-  expect ask(state, "SCREEN pump DE")[1..] == [poor_row, "DE good 100 0 0 0.00 - - untested 0"]
-
-  expect decide(edit state, "APPROVE pump poor") == "OK\n"
-  expect ask(state, "SCREEN pump DE")[1] == poor_row
-}
-
-// Of 100 seals in each batch that ran for 1,000 hours, `failed` broke down, `gap` hours apart.
-fn state_with_seals() -> State {
-  var state = State()
-  for (batch, failed, gap) in [("GOOD", 2, 400), ("POOR", 15, 60), ("AWFUL", 80, 10)] {
-    seals = lives(List.filled_by(failed, i => (i + 1) * gap), List.filled(100 - failed, 1_000))
-    ship(edit state, "seal DE {batch}", seals)
-  }
-
-  state
-}
-
-test "with nothing approved, every batch is untested" {
-  rows = ask(state_with_seals(), "SCREEN seal DE")
-  expect rows.size == 3 and rows.all(row => row.ends_with(" untested 0"))
-}
-
-test "a poor batch that ranks as good is caught against an approved one, over its whole life" {
-  var state = state_with_seals()
-  expect decide(edit state, "APPROVE seal GOOD") == "OK\n"
-  expect ask(state, "RANK seal DE")[1] == "DE POOR 100 15 15 36.30 0.31 1.000000 none"
-  expect ask(state, "SCREEN seal DE") == [
-    "DE AWFUL 100 80 80 29.72 79.65 <0.000001 strong 100",  // Without bands, it's 79.66.
-    "DE POOR 100 15 15 8.20 8.05 0.000732 moderate 100",
-    "DE GOOD 100 2 0 0.00 - - untested 0",
-  ]
-}
-
-test "with every batch approved, SCREEN has the rows of RANK" {
-  var state = state_with_seals()
-  for batch in ["GOOD", "POOR", "AWFUL"] {
-    expect decide(edit state, "APPROVE seal {batch}") == "OK\n"
-  }
-
-  expect ask(state, "SCREEN seal DE") == ask(state, "RANK seal DE").map(row => "{row} 200")
-}
-
 test "rows that tie are in order of market and then batch" {
   var state = State()
   for market in ["FR", "DE"] {
@@ -244,32 +195,6 @@ test "rows that tie are in order of market and then batch" {
   ]
 }
 
-test "an approved batch is no baseline, and has no row, until one of its units has a reading" {
-  var state = State()
-  for batch in ["A", "B"] {
-    ship(edit state, "pump DE {batch}", lives(failed: [10], quiet: []))
-  }
-
-  expect tell(edit state, "UNIT T5 DE pump=G") == "OK\n"
-  expect decide(edit state, "APPROVE pump G") == "OK\n"
-  expect ask(state, "SCREEN pump DE")
-    == ["DE A 1 1 0 0.00 - - untested 0", "DE B 1 1 0 0.00 - - untested 0"]
-
-  expect tell(edit state, "HOURS T5 10") == "OK\n"
-  expect ask(state, "SCREEN pump DE") == [
-    "DE A 1 1 1 0.50 inf 0.500000 none 1",
-    "DE B 1 1 1 0.50 inf 0.500000 none 1",
-    "DE G 1 0 0 0.00 - - untested 0",
-  ]
-}
-
-test "rows that tie are in order of batch, whichever are approved" {
-  var state = State()
-  for batch in ["A", "B", "C"] { ship(edit state, "pump DE {batch}", pumps(0, 1)) }
-  expect decide(edit state, "APPROVE pump {each("A", "B", "C")}") == "OK\n"
-  expect ask(state, "SCREEN pump").map(row => "{row[..4]}") == ["DE A", "DE B", "DE C"]
-}
-
 test "a batch that fails young is caught by upto, though its later life is good" {
   var state = State()
   ship(edit state, "pump DE early", lives(List.filled(66, 100), List.filled(1_934, 5_000)))
@@ -278,6 +203,21 @@ test "a batch that fails young is caught by upto, though its later life is good"
   expect verdicts(state, "RANK pump DE") == ["DE usual strong", "DE early none"]
   expect verdicts(state, "RANK pump DE upto=100") == ["DE early strong", "DE usual none"]
   expect verdicts(state, "RANK pump DE upto=99") == ["DE early untested", "DE usual untested"]
+}
+
+test "with upto, a failure at exactly that age counts, and a later one doesn't" {
+  state = state_after(valve_fleet.lines())
+  expect ask(state, "COMPARE valve DE P X upto=100")
+    == ["DE X 2 2 2 0.98 4.22 0.250000 none", "DE P 3 1 1 2.02 0.24 0.966667 none"]
+  expect ask(state, "COMPARE valve DE P X upto=99")
+    == ["DE X 2 1 1 0.65 2.12 0.550000 none", "DE P 3 1 1 1.35 0.47 0.900000 none"]
+  expect ask(state, "RANK valve DE upto=100")
+    is ["DE X 2 2 2 0.53 9.52 0.082011 none", "DE P 3 1 1 1.10 0.87 0.746032 none", _, _]
+}
+
+test "the highest upto changes no ranking" {
+  state = state_after(valve_fleet.lines())
+  expect ask(state, "RANK valve upto=200000") == ask(state, "RANK valve")
 }
 
 type Batch = a | b | c
@@ -304,37 +244,6 @@ test "what becomes of a part past upto changes no answer" (
   for query in ["RANK pump", "RANK pump DE", "COMPARE pump DE a b", "SCREEN pump DE"] {
     expect reply_to(state, "{query} upto={upto}") == reply_to(other, "{query} upto={upto}")
   }
-}
-
-// The cells of a batch's row from `parts` to `p`. Its evidence depends on how many rows are tested.
-fn figures_of(batch: Batch, state: State, query: Str) -> Text? {
-  row = try reply_to(state, query).lines().first_where(line => line.starts_with("DE {batch} "))
-  row.words().list()[2..8].join(" ")
-}
-
-test "a batch's screening is its comparison with the approved parts alone, made into one batch" (
-  approved: Set<Batch>,
-  drawn: List<(Batch, Age, Bool)>,
-) {
-  own = each(Batch.all)
-  var state = State(), merged = State(), baseline = List<Life>()
-  for batch in Batch.all {
-    shipped = lives([3], []) + drawn
-      .filter(pump => pump.0 == batch)
-      .map(pump => Life { hours: pump.1, has_failed: pump.2 })
-    ship(edit state, "pump DE {batch}", shipped)
-    if approved.has(batch) { expect decide(edit state, "APPROVE pump {batch}") == "OK\n" }
-    if batch == own {
-      ship(edit merged, "pump DE {batch}", shipped)
-    } else if approved.has(batch) {
-      baseline.append(shipped)
-    }
-  }
-
-  ship(edit merged, "pump DE baseline", baseline)
-  query: Text = if baseline.is_empty() { "RANK pump DE" } else { "COMPARE pump DE {own} baseline" }
-  expect figures_of(own, state, "SCREEN pump DE") is some(figures)
-    and figures_of(own, merged, query) == figures
 }
 
 test "batches that can't be tested don't weaken the evidence against one that can" {
@@ -391,4 +300,178 @@ test "a batch that fails five times as fast is nearly always caught while most o
   var rng = random.new(2)
   trials = List.filled_by(200, _ => evidence_in_trial(edit rng, 5.0))
   expect trials.count(trial => trial[0] is :weak | :moderate | :strong) >= 180
+}
+
+// ## Screening against approved batches
+
+test "screening shows a poor batch that a worse one hides, and an approved one that has gone bad" {
+  var state = State()
+  ship(edit state, "pump DE awful", pumps(90, 100))
+  ship(edit state, "pump DE poor", pumps(20, 100))
+  ship(edit state, "pump DE good", pumps(0, 100))
+  expect decide(edit state, "APPROVE pump good") == "OK\n"
+  poor_row = "DE poor 100 20 20 10.00 inf <0.000001 strong 100"
+  expect ask(state, "SCREEN pump DE")[1..] == [poor_row, "DE good 100 0 0 0.00 - - untested 0"]
+
+  expect decide(edit state, "APPROVE pump poor") == "OK\n"
+  expect ask(state, "SCREEN pump DE")[1] == poor_row
+}
+
+// Of 100 seals in each batch that ran for 1,000 hours, `failed` broke down, `gap` hours apart.
+fn state_with_seals() -> State {
+  var state = State()
+  for (batch, failed, gap) in [("GOOD", 2, 400), ("POOR", 15, 60), ("AWFUL", 80, 10)] {
+    seals = lives(List.filled_by(failed, i => (i + 1) * gap), List.filled(100 - failed, 1_000))
+    ship(edit state, "seal DE {batch}", seals)
+  }
+
+  state
+}
+
+test "with nothing approved, every batch is untested" {
+  rows = ask(state_with_seals(), "SCREEN seal DE")
+  expect rows.size == 3 and rows.all(row => row.ends_with(" untested 0"))
+}
+
+test "a poor batch that ranks as good is caught against an approved one, over its whole life" {
+  var state = state_with_seals()
+  expect decide(edit state, "APPROVE seal GOOD") == "OK\n"
+  expect ask(state, "RANK seal DE")[1] == "DE POOR 100 15 15 36.30 0.31 1.000000 none"
+  expect ask(state, "SCREEN seal DE") == [
+    "DE AWFUL 100 80 80 29.72 79.65 <0.000001 strong 100",  // Without bands, it's 79.66.
+    "DE POOR 100 15 15 8.20 8.05 0.000732 moderate 100",
+    "DE GOOD 100 2 0 0.00 - - untested 0",
+  ]
+}
+
+test "with every batch approved, SCREEN has the rows of RANK" {
+  var state = state_with_seals()
+  for batch in ["GOOD", "POOR", "AWFUL"] {
+    expect decide(edit state, "APPROVE seal {batch}") == "OK\n"
+  }
+
+  expect ask(state, "SCREEN seal DE") == ask(state, "RANK seal DE").map(row => "{row} 200")
+}
+
+test "an approved batch is no baseline, and has no row, until one of its units has a reading" {
+  var state = State()
+  for batch in ["A", "B"] {
+    ship(edit state, "pump DE {batch}", lives(failed: [10], quiet: []))
+  }
+
+  expect tell(edit state, "UNIT T5 DE pump=G") == "OK\n"
+  expect decide(edit state, "APPROVE pump G") == "OK\n"
+  expect ask(state, "SCREEN pump DE")
+    == ["DE A 1 1 0 0.00 - - untested 0", "DE B 1 1 0 0.00 - - untested 0"]
+
+  expect tell(edit state, "HOURS T5 10") == "OK\n"
+  expect ask(state, "SCREEN pump DE") == [
+    "DE A 1 1 1 0.50 inf 0.500000 none 1",
+    "DE B 1 1 1 0.50 inf 0.500000 none 1",
+    "DE G 1 0 0 0.00 - - untested 0",
+  ]
+}
+
+test "rows that tie are in order of batch, whichever are approved" {
+  var state = State()
+  for batch in ["A", "B", "C"] { ship(edit state, "pump DE {batch}", pumps(0, 1)) }
+  expect decide(edit state, "APPROVE pump {each("A", "B", "C")}") == "OK\n"
+  expect ask(state, "SCREEN pump").map(row => "{row[..4]}") == ["DE A", "DE B", "DE C"]
+}
+
+// The cells of a batch's row from `parts` to `p`. Its evidence depends on how many rows are tested.
+fn figures_of(batch: Batch, state: State, query: Str) -> Text? {
+  row = try reply_to(state, query).lines().first_where(line => line.starts_with("DE {batch} "))
+  row.words().list()[2..8].join(" ")
+}
+
+test "a batch's screening is its comparison with the approved parts alone, made into one batch" (
+  approved: Set<Batch>,
+  drawn: List<(Batch, Age, Bool)>,
+) {
+  own = each(Batch.all)
+  var state = State(), merged = State(), baseline = List<Life>()
+  for batch in Batch.all {
+    shipped = lives([3], []) + drawn
+      .filter(pump => pump.0 == batch)
+      .map(pump => Life { hours: pump.1, has_failed: pump.2 })
+    ship(edit state, "pump DE {batch}", shipped)
+    if approved.has(batch) { expect decide(edit state, "APPROVE pump {batch}") == "OK\n" }
+    if batch == own {
+      ship(edit merged, "pump DE {batch}", shipped)
+    } else if approved.has(batch) {
+      baseline.append(shipped)
+    }
+  }
+
+  ship(edit merged, "pump DE baseline", baseline)
+  query: Text = if baseline.is_empty() { "RANK pump DE" } else { "COMPARE pump DE {own} baseline" }
+  expect figures_of(own, state, "SCREEN pump DE") is some(figures)
+    and figures_of(own, merged, query) == figures
+}
+
+fn state_with_approved_valves() -> State {
+  state_after(valve_fleet.lines() + ["APPROVE valve H", "APPROVE valve G"])
+}
+
+const screened_x = "DE X 2 2 2 0.58 inf 0.083333 none 4"
+const screened_p = "DE P 3 2 2 0.90 inf 0.200000 none 4"
+const screened_g = "DE G 2 1 1 0.67 inf 0.666667 none 2"
+const screened_h = "DE H 2 0 0 0.33 0.00 1.000000 none 2"
+
+test "each batch is screened against the approved ones other than itself, in its own market" {
+  state = state_with_approved_valves()
+  expect reply_to(state, "SCREEN valve DE") == """
+    OK 4 market batch parts failed observed expected ratio p evidence baseline
+    {screened_x}
+    {screened_p}
+    {screened_g}
+    {screened_h}
+
+    """
+  expect ask(state, "SCREEN valve FR")
+    == ["FR N 1 0 0 0.00 - - untested 0", "FR P 1 1 0 0.00 - - untested 0"]
+}
+
+test "approvals don't change RANK" {
+  expect reply_to(state_with_approved_valves(), "RANK valve")
+    == reply_to(state_after(valve_fleet.lines()), "RANK valve")
+}
+
+test "upto cuts the baseline's lives short too" {
+  expect ask(state_with_approved_valves(), "SCREEN valve DE upto=100") == [
+    screened_x,
+    "DE P 3 1 1 0.50 inf 0.500000 none 4",
+    "DE G 2 0 0 0.00 - - untested 2",
+    "DE H 2 0 0 0.00 - - untested 2",
+  ]
+}
+
+test "an approved batch whose only unit is excluded is no baseline, until that's included" {
+  var state = state_with_approved_valves()
+  accept(edit state, ["EXCLUDE V10", "APPROVE valve N"])
+  expect ask(state, "SCREEN valve FR") == ["FR P 1 1 0 0.00 - - untested 0"]
+
+  accept(edit state, ["INCLUDE V10"])
+  expect ask(state, "SCREEN valve") == [
+    screened_x,
+    "* P 4 3 3 1.40 inf 0.100000 none 5",
+    screened_p,
+    "FR P 1 1 1 0.50 inf 0.500000 none 1",
+    screened_g,
+    screened_h,
+    "FR N 1 0 0 0.00 - - untested 0",
+  ]
+}
+
+test "a batch that's unapproved leaves the baseline" {
+  var state = state_with_approved_valves()
+  accept(edit state, ["UNAPPROVE valve H", "UNAPPROVE valve H", "UNAPPROVE valve X"])
+  expect ask(state, "APPROVED") == ["valve G ann"]
+  expect ask(state, "SCREEN valve DE") == [
+    "DE X 2 2 2 0.83 inf 0.166667 none 2",
+    "DE P 3 2 2 1.10 inf 0.300000 none 2",
+    screened_h,
+    "DE G 2 1 0 0.00 - - untested 0",
+  ]
 }
