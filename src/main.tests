@@ -49,7 +49,8 @@ fn ask(query: Str) -> List<Text> { helpers.rows_of(reply_to(query)) }
 
 test "a client that doesn't begin with a valid token is shut out" {
   with_server(() => {
-    first = each("AUTH wrong", "AUTH", "AUTH europe", "UNIT W1 DE pump=P1", "SHOW W1")
+    first =
+      each("AUTH wrong", "AUTH", "AUTH europe", "UNIT W1 DE pump=P1", "SHOW W1", "FITTED belt DE A")
     reply = write_bytes("stranger", "{first}\nAUTH {gateway_token}\nUNIT W1 DE pump=P1\n", 10s)
     expect reply.bytes() == Rejection.auth.reply().bytes and reply.is_closed()
     expect reply_to("SHOW W1") == Rejection.no_unit.reply()
@@ -647,44 +648,25 @@ fn reply_to_both(query: Str) -> Text {
 
 fn ask_both(query: Str) -> List<Text> { helpers.rows_of(reply_to_both(query)) }
 
-fn expect_fitted_refusals() {
-  for names in ["belt DE Z", "belt IT A", "hose FR A"] {
-    expect reply_to_both("FITTED {names}") == Rejection.no_data.reply()
-  }
-
-  expect reply_to_both("FITTED belt DE") == Rejection.args.reply()
-  expect reply_to_both("FITTED belt DE A upto=100") == Rejection.args.reply()
-  expect reply_to_both("FITTED belt * A") == Rejection.bad_name.reply()
-
-  sign_in("gateway again", gateway_token)
-  expect send("gateway again", "SHOW K1\nCURVE belt DE A\nRANK belt\n")
-    == Rejection.denied.reply().repeat(3)
-  expect send("stranger", "FITTED belt DE A\n") == Rejection.auth.reply()
-}
-
-test "engineers and gateways follow a recall, across late reports and a crash" {
+test "a gateway and an engineer get the same list from FITTED, or the same refusal" {
   with_server(() => {
     expect send("gateway", belt_fleet) == "OK\n".repeat(10)
     expect reply_to_both("FITTED belt DE A") == "OK 3 serial number\nK1 1\nK10 1\nK2 1\n"
-    expect ask_both("FITTED belt DE B") == ["K3 2", "K4 1"]
-    expect ask_both("FITTED belt FR A") == ["K5 1"]
-    expect ask_both("FITTED hose DE A") == ["K4 1"]
+    for names in ["belt DE Z", "belt IT A", "hose FR A"] {
+      expect reply_to_both("FITTED {names}") == Rejection.no_data.reply()
+    }
 
-    // The answer takes in the reports that were sent just ahead of it.
-    refitted = "OK 4 serial number\nK1 2\nK10 1\nK2 1\nK4 2\n"
+    expect reply_to_both("FITTED belt DE") == Rejection.args.reply()
+    expect reply_to_both("FITTED belt DE A upto=100") == Rejection.args.reply()
+    expect reply_to_both("FITTED belt * A") == Rejection.bad_name.reply()
+  })
+}
+
+test "FITTED takes in the reports that were sent just ahead of it" {
+  with_server(() => {
+    expect send("gateway", belt_fleet) == "OK\n".repeat(10)
     expect send("gateway", "REPLACE K1 600 belt 1 A\nREPLACE K4 50 belt 1 A\nFITTED belt DE A\n")
-      == "OK\nOK\n{refitted}"
-
-    expect send("gateway", "REPLACE K5 0 belt 1 B\n") == "OK\n"
-    expect reply_to_both("FITTED belt FR A") == "OK 0 serial number\n"
-    expect ask_both("FITTED belt FR B") == ["K5 2"]
-
-    expect send("gateway", "FAIL K1 550 belt 1\nREPLACE K3 100 belt 1 B\n") == "OK\nOK\n"
-    kill()
-    start([])
-    expect reply_to_both("FITTED belt DE A") == refitted
-    expect ask_both("FITTED belt DE B") == ["K3 2"]
-    expect_fitted_refusals()
+      == "OK\nOK\nOK 4 serial number\nK1 2\nK10 1\nK2 1\nK4 2\n"
   })
 }
 
@@ -728,7 +710,7 @@ test "FITTED is answered from data that an older version saved, with no room to 
 
 // ## Units that have had no reading
 
-test "a unit is in no figure until its first reading, across crashes, but a recall finds it" {
+test "a unit with no reading is still in no figure after a crash, but a recall finds it" {
   with_server(() => {
     expect send("gateway", "UNIT S1 DE drum=A hose=B\nFAIL S1 5 drum 2\n")
       == "OK\n{Rejection.no_part.reply()}"
@@ -742,6 +724,14 @@ test "a unit is in no figure until its first reading, across crashes, but a reca
     expect ask("MARKETS") == []
     expect ask_both("FITTED drum DE A") == ["S1 1"]
     expect ask("SHOW S1") == ["DE drum 1 A 0 running", "DE hose 1 B 0 running"]
+  })
+}
+
+test "a unit's first reading makes it count, even if that's at zero, and across a crash" {
+  with_server(() => {
+    expect send("gateway", "UNIT S1 DE drum=A hose=B\n") == "OK\n"
+    kill()
+    start([])
 
     sign_in("gateway again", gateway_token)
     units = ["S1", "S2", "S3", "S4"].map(serial => "UNIT {serial} DE drum=A hose=B\n").join("")

@@ -3,8 +3,8 @@ import system { FakeDisk }
 import tasks
 import server/saved_state
 import ./fleets { Fleet }
-import ./helpers { ask, decide, reply_to, ship, state_after, tell }
-import ./samples { spread }
+import ./helpers { accept, ask, decide, reply_to, ship, state_after, tell }
+import ./samples { belt_fleet, spread }
 
 test "a curve counts each part for the hours that it was observed" {
   state = state_after([
@@ -109,6 +109,25 @@ test "a part is listed by FITTED until it's replaced, and its replacement under 
     expect tell(edit state, line) == "OK\n"
     expect ask(state, "FITTED pump DE A") == from_a and ask(state, "FITTED pump DE B") == from_b
   }
+}
+
+test "FITTED keeps kinds, markets and batches apart" {
+  var state = state_after(belt_fleet.lines())
+  expect ask(state, "FITTED belt DE B") == ["K3 2", "K4 1"]
+  expect ask(state, "FITTED belt FR A") == ["K5 1"]
+  expect ask(state, "FITTED hose DE A") == ["K4 1"]
+
+  accept(edit state, ["REPLACE K5 0 belt 1 B"])
+  expect reply_to(state, "FITTED belt FR A") == "OK 0 serial number\n"
+  expect ask(state, "FITTED belt FR B") == ["K5 2"]
+}
+
+test "a late FAIL or a repeated REPLACE doesn't change FITTED" {
+  var state = state_after(belt_fleet.lines())
+  accept(edit state, ["REPLACE K1 600 belt 1 A", "REPLACE K4 50 belt 1 A"])
+  accept(edit state, ["FAIL K1 550 belt 1", "REPLACE K3 100 belt 1 B"])
+  expect ask(state, "FITTED belt DE A") == ["K1 2", "K10 1", "K2 1", "K4 2"]
+  expect ask(state, "FITTED belt DE B") == ["K3 2"]
 }
 
 test "FITTED is in order of serial, whichever units are excluded" {
