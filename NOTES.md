@@ -47,7 +47,8 @@ None.
 - Where `upto=hours` is allowed, it isn't counted as an argument, so `RANK upto=100` gets
   `ERR args`. To `FITTED` it's a word like any other, so `FITTED belt DE upto=100` gets
   `ERR bad_name`.
-- A ranking's rows that tie are in order of market and then batch.
+- A ranking's rows that tie are in order of market and then batch. A `*` row comes after any
+  market's row that it ties with.
 - A client has 30 seconds to sign in, and may then be idle for 10 minutes. It has 30 seconds to
   finish a line that it has begun.
 - The server closes the connection after any `ERR` before signing in, and after `ERR unknown` (which

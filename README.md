@@ -1,12 +1,14 @@
 # Which Batch Fails Early
 
-A TCP server that collects washing machines' running hours and breakdowns from regional gateways,
-and tells quality engineers which production batches fail sooner. It builds Kaplan-Meier survival
-curves, which count a part only for the hours that it was observed, and compares batches at the same
-age in the same market. So a young batch can be caught while most of it is still running.
+This program gives an exporter of washing machines early warning of a bad batch of parts. It's a TCP
+server. Regional gateways send it each machine's running hours and breakdowns, and quality engineers
+ask it which production batches fail sooner. It builds Kaplan-Meier survival curves, which count a
+part only for the hours that it was observed, and compares batches at the same age in the same
+market. So a young batch can be caught while most of it is still running.
 
 ## Try it
 
+Run these commands in bash, from the project's top. The first ones build the server and start it.
 Each line of the tokens file has a name, a role (1 for a gateway, 2 for an engineer) and a token.
 Reports are saved in `data/`, or in the folder that `--data` names.
 
@@ -80,6 +82,8 @@ K10 2
 K2 1
 ```
 
+Stop the server with `kill %1`.
+
 ## The protocol
 
 A request is one line of words, of at most 8,192 bytes. The first is `AUTH token`, and `QUIT` ends
@@ -108,11 +112,20 @@ as if it had never been reported, but every other command knows it, so a recall 
 `HOURS` for a machine that has never been switched on.
 
 `OK` means that the report is on disk. Any report can safely be sent again, so after `ERR down` or a
-lost connection, resend each one that didn't get `OK`. Reports may come in any order, once their unit
-and the part that they name are known. One that gets `ERR no_unit` or `ERR no_part` isn't kept, so
-send it again after the `UNIT` or `REPLACE` that it needs.
+lost connection, resend each one that didn't get `OK`. Reports may come in any order, once their
+unit and the part that they name are known. One that gets `ERR no_unit` or `ERR no_part` isn't kept,
+so send it again after the `UNIT` or `REPLACE` that it needs.
 
-The figures are only fair if gateways keep to the [limits](#limits) on what they send, and when.
+The figures are only fair if every gateway does two things. Reports carry no dates, so the server
+can't tell if one doesn't.
+
+- **Hold each `FAIL` and `REPLACE` until that unit's next routine report is due,** on a schedule
+  that failures don't affect. Otherwise hours lag behind failures, and a good young batch is
+  accused. Sending `HOURS` more often won't do instead, since no interval is short enough. With
+  `HOURS` every ten hours and failures sent at once, one of two identical batches got a ratio of
+  about 2,000, and `strong`.
+- **Forward a unit's whole history,** since it counts as observed from zero hours. When one batch's
+  failures before 2,000 hours went unreported, an equally good batch was ranked `strong`.
 
 The only query that a gateway may ask is [`FITTED`](#recalling-a-batch).
 
@@ -158,8 +171,9 @@ that market and the others had `b`, both above zero. A `*` row takes those of al
   `a / (a + b)`. The usual chi-squared figure would overstate the evidence from a few failures.
 - `ratio` is the `r` for which their `r·a / (r·a + b)` add up to `observed`.
 
-For speed, failures with nearly the same chance are taken together. That can move `ratio` by up to
-0.1% of its value, and a printed `p` by up to 0.2%.
+For speed, failures with nearly the same chance are taken together. What's promised is that `ratio`
+is within 2% of its exact value, and `p` within 10%. Today they're closer than that, though you
+shouldn't rely on it: the tests hold `ratio` to 0.1%, and a `p` of 0.000001 or more to 0.2%.
 
 `evidence` allows for testing many batches at once, but not for asking every day, so take `weak` as
 a reason to watch. And `none` doesn't clear a batch: it may be too small to tell, or be hidden by a
@@ -203,6 +217,11 @@ A part is fitted until a `REPLACE` takes it out, even if it has failed, or its u
 or is excluded. A replacement is listed under its own batch. The answer takes in every report that
 has been acknowledged, and those accepted earlier on the same connection.
 
+The list only knows what has been reported. A machine stays on it while a gateway is
+[holding its `REPLACE`](#gateways). A wrong `REPLACE` takes a machine off it, and excluding the unit
+doesn't put it back. It's missing until a gateway reports it
+[under a new serial](#when-a-units-reports-are-wrong).
+
 If every such part has been replaced, the answer has no rows. If no unit in that market has ever had
 one, it's `ERR no_data`, so a mistyped batch can't pass for a finished recall.
 
@@ -229,14 +248,8 @@ makes a batch look better than it is.
 
 ## Limits
 
-- **Hours mustn't lag behind failures,** or a good young batch is accused. Reports carry no dates,
-  so the server can't tell. A gateway must hold each `FAIL` and `REPLACE` until that unit's next
-  routine report is due, on a schedule that failures don't affect. Sending `HOURS` more often won't
-  do instead, since no interval is short enough. With `HOURS` every ten hours and failures sent at
-  once, one of two identical batches got a ratio of about 2,000, and `strong`.
-- **Gateways must forward a unit's whole history,** since it counts as observed from zero hours.
-  When one batch's failures before 2,000 hours went unreported, an equally good batch was ranked
-  `strong`.
+- **The figures rely on the gateways,** which have to [hold failures and forward whole
+  histories](#gateways).
 - **Units that an older version saved all count,** as they did before a unit needed a reading. One
   with just its `UNIT` is at risk at age zero, since that data can't tell it from one that reported
   0 hours. To keep such stock out of the figures, `EXCLUDE` it until it's switched on.
@@ -278,110 +291,42 @@ makes a batch look better than it is.
 ## What's proved, and what's tested
 
 The proofs cover what one report or command does, the choice of its reply, and the counts and lists
-in a query's answer. They take the store's word for what its tables and indexes do. The rules below
-also rely on two jobs that are only tested:
+in a query's answer. They take the store's word for what its tables and indexes do.
+`stet prove --list-claims` lists them in full. These things are **proved, for every input**:
 
-- **Getting a request in and its reply out:** parsing it, passing it unchanged to the code that
-  carries it out, and printing and sending the reply that was chosen.
-- **Working through the reports that have arrived:** carrying out each in its turn, doing nothing
-  else, and giving each its own reply. Two things are proved even here: every report that gets `OK`
-  is stored, and none undoes another.
+- **Lives.** A part counts as failed only if a report named it as failed. Its hours stop at its
+  failure, its removal or its unit's highest reading, and a replacement's start at zero.
+- **Reports.** A report is accepted just if it contradicts nothing, it's within the limits and,
+  except for a `UNIT`, its unit and part are known. It changes no other unit and undoes no earlier
+  report. One that's rejected or sent again changes nothing, and the same accepted `HOURS`, `FAIL`
+  and `REPLACE` reports give the same unit in any order.
+- **Counts.** A curve's or a ranking's counts take in just the parts of that kind, market and batch,
+  once each, in the units that have had a reading and aren't excluded. Each batch is counted against
+  the parts that its query calls for, and `upto` cuts lives short as described. So `at_risk`,
+  `parts`, `failed`, `observed` and `baseline` are exact, and a `*` row adds up its markets' counts.
+- **Lists.** `FITTED`, `EXCLUDED` and `APPROVED` have just the rows that they should, once each.
+  `FITTED` is the same whichever units are excluded, and no query changes what's stored.
+- **Decisions.** `EXCLUDE`, `INCLUDE`, `APPROVE` and `UNAPPROVE` are accepted just if their unit or
+  batch is known, and change only its exclusion or approval. No report changes either.
+- **Connections.** A connection does only what the role that it signed in with allows. A change gets
+  `OK` only once the store says that it's saved.
 
-### Proved, for every input
+Two things are **checked as the server runs**. Each search of the index for markets or batches is
+checked to skip none and repeat none. The proofs that a ranking has one row for each batch, and that
+a known batch can be approved, rest on that. Each save is also checked, as well as proved, to drop
+or rewrite no unit, reading, failure or replacement.
 
-Reports:
-- A part counts as failed only if a report named it as failed. Its hours stop at its failure, its
-  removal or its unit's highest reading, and only reports change what's known of it.
-- A new unit has had no reading. Any accepted `HOURS`, `FAIL` or `REPLACE` is one. No other report
-  or command is, and none takes one away.
-- A replacement starts at zero hours in its own batch, and shares no hours with the part before it.
-- A report is accepted just if it contradicts nothing, it's within the limits and, except for a
-  `UNIT`, its unit and part are known. It's then stored under its serial number, and changes no
-  other unit or kind of part. One that's rejected changes nothing.
-- No report undoes one that was accepted before it. A report is only answered `OK` if it was
-  accepted, and once the store says that it has saved the change.
-- A report that's sent again is accepted and changes nothing. The same accepted `HOURS`, `FAIL` and
-  `REPLACE` reports give the same unit in any order. If they would all be accepted on time, none is
-  rejected for its order, unless the part that it names isn't known yet.
+These things are **only tested**, against a textbook trial, slow models, drawn fleets and simulated
+failures:
 
-Queries:
-- The parts behind `CURVE`, `RANK`, `SCREEN` and `COMPARE` are each part of that kind, market and
-  batch in the units that have had a reading and aren't excluded, exactly once, and no other.
-  They're the same as if the other units had never been stored.
-- With `upto`, a part that ran for longer is counted as having run just that long without failing.
-  A failure at exactly that age counts, and `upto=200000` changes no count.
-- A curve's `at_risk` and `failed` are exact at every age, and it gives a survival wherever some
-  part is at risk. Past that, survival is 0 if the oldest parts all failed, and otherwise unknown.
-- A batch is held against the same kind of part in the same market: the other batches in `RANK`,
-  just the one named in `COMPARE`, and just its baseline in `SCREEN`. That's proved for the counts
-  `parts`, `failed`, `observed` and `baseline`, which are exact. For `expected`, `ratio`, `p` and
-  `evidence`, it's only tested.
-- A ranking of every market has a `*` row for a batch just if it has rows in several markets. That
-  row's counts are the sums of theirs.
-- `CURVE` and `COMPARE` are refused only if a batch has no parts, or both batches are the same,
-  unless the server is busy or short of memory.
-
-Recalls:
-- `FITTED` has each unit in that market whose latest part of that kind is from that batch, just once
-  and with that part's number, and no other unit. They're in order of serial.
-- A part that a `REPLACE` has taken out is never listed, and no other report takes one off the list.
-- It gets `ERR no_data` just if no unit in that market has ever had such a part, unless the server
-  is busy or short of memory.
-- The list is the same whichever units are excluded, and asking for it changes no stored data.
-
-Exclusions:
-- `EXCLUDE` and `INCLUDE` are accepted just if the unit is known, and are only answered `OK` once
-  the store says that it has saved the change. They set or clear that unit's exclusion, keep the
-  first engineer's name, and change nothing else.
-- No report excludes a stored unit or brings one back. A `HOURS`, `FAIL` or `REPLACE` is accepted
-  or refused alike, and has the same effect, whether or not its unit is excluded.
-- `EXCLUDED` has each excluded unit once, with its market and its engineer, and no other.
-
-Approvals:
-- `APPROVE` and `UNAPPROVE` are accepted just if some unit, excluded or not, has had such a part,
-  and are only answered `OK` once the store says that it has saved the change. They set or clear
-  that batch's approval, keep the first engineer's name, and change no other approval and no unit.
-- No report, `EXCLUDE` or `INCLUDE` sets or clears an approval.
-- `APPROVED` has each approved batch once, with its engineer, and no other.
-
-Connections:
-- A connection saves reports only if it signed in as a gateway, and runs queries only if it signed
-  in as an engineer, except that a gateway may run `FITTED`. It excludes, includes, approves or
-  unapproves only as an engineer, in the name that it signed in with.
-- Each reply has gone out before the connection's next save or query starts.
-
-### Checked as it runs
-
-- At every `RANK`, `SCREEN` and `MARKETS`: the list of markets or batches skips none and repeats
-  none. Given that check, it's proved that a ranking has one row for each batch in each market,
-  counting just the units that have had a reading and aren't excluded.
-- At every `APPROVE` and `UNAPPROVE`: the search for the batch skips no market. The proof of when
-  they're accepted rests on that check.
-- At every save, as well as proved: no unit, failure or replacement is dropped or rewritten, no
-  meter goes back, and no unit goes back to having had no reading.
-
-### Only tested
-
-Besides the two jobs above:
-- The floating-point figures (survival, intervals, `expected`, `ratio` and `p`) and `evidence`,
-  against a textbook trial, plain models and simulated fleets.
-- That `SCREEN`'s `expected`, `ratio` and `p` are those that `COMPARE` would give against the
-  baseline alone, and that it and `RANK` answer within ten seconds on a million units in 1,000
-  batches.
-- That `FITTED` takes in the reports that were acknowledged or sent just ahead of it, that it lists
-  100,000 units within ten seconds, and that neither role takes the other's turns.
-- That `RANK` and `SCREEN` answer whenever there are parts, the order of their rows, that no `*` row
-  is repeated, the ages that `CURVE` chooses, the rows of `SHOW` and `MARKETS`, and the order of
-  `EXCLUDED` and `APPROVED`. Drawn fleets with several markets, kinds and replacements are reported
-  in any order while exclusions and approvals change, and every query's answer is compared with a
-  model's.
-- That whole answers with figures are, word for word, as if excluded units had never been reported,
-  and as if included ones had never been excluded. Likewise, that they don't depend on what becomes
-  of a part past `upto`, and that approvals change only those of `SCREEN` and `APPROVED`.
-- Matching a token to its name and role, that each role is let through to its own commands, and that
-  refusing a token or an engineer's command from a gateway reveals nothing.
-- That acknowledged reports, and changes to exclusions and approvals, survive crashes, power
-  failures and a full disk, and that those which several clients send at once all count.
-- That data from before there were exclusions opens with no unit excluded, and that data from before
-  there were approvals opens with its exclusions and nothing approved. Also, that the units which an
-  older version saved count without a reading.
+- The tests cover parsing a request, matching a token to its role, carrying out each request in its
+  turn, and printing and sending each one's own reply. All of the proved rules rely on those jobs.
+- They cover every floating-point figure (survival, its interval, `expected`, `ratio` and `p`) and
+  `evidence`, including which parts those come from, and the bounds on `ratio` and `p`.
+- They cover the rows of `SHOW` and `MARKETS`, the ages that `CURVE` chooses, and the order of rows
+  other than `FITTED`'s. They also show that `RANK` and `SCREEN` answer whenever there are parts,
+  and repeat no `*` row.
+- They show that acknowledged changes survive crashes, power failures and a full disk, and are in
+  the next answer, even when several clients send them at once. Older versions' data still opens.
+- They show that `RANK` and `SCREEN` answer within ten seconds on a million units in 1,000 batches,
+  that `FITTED` lists 100,000 units in that time, and that neither role takes the other's turns.
